@@ -1,0 +1,81 @@
+// Reads a workflow's text. README.md describes the language.
+import ./reader { Reader }
+import ./workflow { Action, Group, Node, Step, Undo, Workflow }
+
+// The parser and the engine recurse once for each level, so this keeps them within the stack.
+const max_nesting = 1000
+
+type Parser { input: Reader, nodes: List<Node> = [], names: Set<Text> = Set() }
+
+pub fn parse(text: Str) -> Workflow {
+  var parser = Parser { input: Reader(text) }
+  if not parser.input.eat_keyword("workflow") { fail parser.input.expected("`workflow`") }
+  parser.group(none, 0)
+  if not parser.input.is_at_end() { fail parser.input.expected("the end of the file") }
+  Workflow { nodes: parser.nodes }
+}
+
+// A script and a report refer to things by name, so no two may share one.
+fn Parser.new_name(edit self) -> Text {
+  mark = @input.mark()
+  name = @input.name()
+  if @names.has(name) {
+    fail @input.error_at(mark, "the name `{name}` is already used")
+  }
+
+  @names.add(name)
+  name
+}
+
+fn Parser.group(edit self, parent: Size?, depth: Int) {
+  mark = @input.mark()
+  if depth > max_nesting {
+    fail @input.error_at(mark, "groups are nested more than {max_nesting} deep")
+  }
+
+  var group = Group { name: @new_name() }
+  if not @input.eat_symbol("\{") { fail @input.expected("`\{`") }
+
+  // The group takes its place before its children do, and is filled in after them.
+  node = @nodes.size
+  @nodes.push(Node { parent, kind: :group(group) })
+  while not @input.eat_symbol("}") {
+    group.children.push(@nodes.size)
+    @child(node, depth + 1)
+  }
+
+  if group.children.is_empty() {
+    fail @input.error_at(mark, "`{group.name}` has nothing in it")
+  }
+
+  @nodes[node].kind = :group(group)
+}
+
+fn Parser.child(edit self, parent: Size, depth: Int) {
+  if @input.eat_keyword("do") {
+    forward = @step()
+    undo = @undo(forward.name)
+    @nodes.push(Node { parent, kind: :action(Action { forward, undo }) })
+  } else if @input.eat_keyword("scope") {
+    @group(parent, depth)
+  } else {
+    fail @input.expected("`do`, `scope` or `}`")
+  }
+}
+
+fn Parser.undo(edit self, action: Str) -> Undo {
+  if not @input.eat_keyword("undo") {
+    fail @input.expected("`undo NAME`, `undo nothing` or `undo manually` for `{action}`")
+  }
+
+  if @input.eat_keyword("nothing") { return :nothing }
+  if @input.eat_keyword("manually") { return :manually }
+  :step(@step())
+}
+
+fn Parser.step(edit self) -> Step {
+  var step = Step { name: @new_name() }, given = Set<Text>()
+  loop {
+    if @input.eat_setting("takes", edit given) { step.takes = @input.span() } else { return step }
+  }
+}

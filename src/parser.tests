@@ -1,0 +1,41 @@
+// Returns what's wrong with a workflow, as "LINE:COLUMN message".
+fn problem(text: Str) -> Text {
+  _ = parse(text) catch e { return "{e.line}:{e.column} {e.message}" }
+  "no problem"
+}
+
+test "actions and scopes make a tree, in the order that they were written" {
+  flow = parse("""
+    workflow w \{  # a comment
+      do a takes 2s
+        undo un-a takes 1m
+      scope s \{ do b undo nothing }
+      do c undo manually
+    }
+    """)
+
+  expect flow.nodes.map(node => node.parent) == [none, 0, 0, 2, 0]
+  expect flow.group(0).children == [1, 2, 4] and flow.group(2).children == [3]
+  expect flow.step(1, :forward) == Step { name: "a", takes: 2000 }
+  expect flow.step(1, :undo) == Step { name: "un-a", takes: 60_000 }
+  expect flow.action(3).undo == :nothing and flow.action(4).undo == :manually
+}
+
+expect problem("\u{feff}workflow w \{\r\n do a undo b\r\n}\r\n") == "no problem"
+expect problem("") == "1:1 expected `workflow`, but found the end of the file"
+expect problem(`workflow w { }`) == "1:10 `w` has nothing in it"
+expect problem(`workflow w { do a undo b } x`) == "1:28 expected the end of the file, but found `x`"
+expect problem(`workflow w { do a undo a }`) == "1:24 the name `a` is already used"
+expect problem(`workflow w { do undo b }`) == "1:17 expected a name, but `undo` is a keyword"
+expect problem(`workflow w { do 9 undo b }`) == "1:17 expected a name, but found `9`"
+expect problem(`workflow w { do a takes 1s takes 2s undo b }`) == "1:28 `takes` is given twice"
+expect problem(`workflow w { do a takes 5 undo b }`).starts_with("1:25 expected a length of time")
+
+expect problem(`workflow w { do a }`)
+  == "1:19 expected `undo NAME`, `undo nothing` or `undo manually` for `a`, but found `}`"
+
+test "nesting that would overflow the stack is refused" {
+  var text = `workflow w {`
+  for level in 0..5000 { text.add(" scope s{level} \{") }
+  expect problem(text).ends_with("groups are nested more than 1000 deep")
+}

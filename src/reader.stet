@@ -1,0 +1,77 @@
+// The words, numbers and comments that workflows and scripts have in common.
+import scan
+import ./spans { Millis }
+
+const word_bytes = ascii_set_where(c => c is 'a'..='z' | 'A'..='Z' | '0'..='9' | '_' | '-' | '.')
+
+// Line breaks mean nothing, so a name that was also a keyword could be read in two ways.
+const keywords: List<Text> = ["workflow", "scope", "do", "undo", "nothing", "manually", "takes"]
+
+pub type Reader { input: scan.Scanner }
+
+pub fn Reader.new(text: Str) -> Reader {
+  Reader { input: scan.new(text.trim_prefix("\u{feff}"), scan.Comments { line: "#" }) }
+}
+
+// Returns where the next token starts.
+pub fn Reader.mark(edit self) -> Size {
+  _ = @input.skip_to_token()
+  @input.offset()
+}
+
+pub fn Reader.is_at_end(edit self) -> Bool { @input.skip_to_token() is none }
+pub fn Reader.eat_symbol(edit self, symbol: Str) -> Bool { @input.eat_token(symbol) }
+pub fn Reader.eat_keyword(edit self, word: Str) -> Bool { @input.eat_keyword(word, word_bytes) }
+
+pub fn Reader.error_at(self, mark: Size, message: Str) -> scan.ParseError {
+  @input.error_at(mark, message)
+}
+
+// Returns an error that says what should have come next, and what did.
+pub fn Reader.expected(self, wanted: Str) -> scan.ParseError {
+  var ahead = copy @input
+  _ = ahead.skip_to_token()
+  mark = ahead.offset()
+  word = ahead.eat_while(word_bytes)
+  found: Text = if not word.is_empty() {
+    "`{word}`"
+  } else if ahead.peek() is some(symbol) {
+    "`{symbol}`"
+  } else {
+    "the end of the file"
+  }
+
+  @error_at(mark, "expected {wanted}, but found {found}")
+}
+
+fn Reader.next_word(self) -> Text {
+  var ahead = copy @input
+  ahead.eat_word(word_bytes)
+}
+
+pub fn Reader.name(edit self) -> Text {
+  mark = @mark()
+  word = @next_word()
+  if keywords.has(word) {
+    fail @error_at(mark, "expected a name, but `{word}` is a keyword")
+  }
+
+  if word.is_empty() or not word[0].is_letter() { fail @expected("a name") }
+  @input.eat_word(word_bytes)
+}
+
+pub fn Reader.span(edit self) -> Millis {
+  span = spans.parse(@next_word())
+    else fail @expected("a length of time that fits on the clock, such as 500ms, 30s or 1h30m")
+  _ = @input.eat_word(word_bytes)
+  span
+}
+
+// Consumes the keyword if it comes next, and fails if that setting has been given already.
+pub fn Reader.eat_setting(edit self, keyword: Str, edit given: Set<Text>) -> Bool {
+  mark = @mark()
+  if not @eat_keyword(keyword) { return false }
+  if given.has(keyword) { fail @error_at(mark, "`{keyword}` is given twice") }
+  given.add(keyword)
+  true
+}

@@ -1,0 +1,52 @@
+// A workflow, as a tree of groups and actions.
+import ./ledger { Role, Side }
+import ./spans { Millis }
+
+// Something that the workflow asks the outside world to do, and that the script answers.
+pub data Step { name: Text, takes: Millis = 1000 }
+
+pub type Undo = step(Step) | nothing | manually
+
+pub data Action { forward: Step, undo: Undo }
+
+pub data Group { name: Text, children: List<Size> = [] }
+
+pub type Kind = action(Action) | group(Group)
+
+pub data Node { parent: Size?, kind: Kind }
+
+// The nodes are in the order that they were written, so the workflow's own group comes first.
+pub data Workflow { nodes: List<Node> }
+
+pub const root: Size = 0
+
+pub fn Workflow.group(self, node: Size) -> read Group {
+  :group(group) = @nodes[node].kind else panic("only a group has children")
+  group
+}
+
+pub fn Workflow.action(self, node: Size) -> read Action {
+  :action(action) = @nodes[node].kind else panic("only an action has steps")
+  action
+}
+
+pub fn Workflow.step(self, node: Size, side: Side) -> read Step {
+  action = @action(node)
+  if side == :forward { return action.forward }
+  :step(undo) = action.undo else panic("only an undo step that was written is run")
+  undo
+}
+
+pub fn Workflow.name(self, node: Size) -> Str {
+  match @nodes[node].kind {
+    :action(action) => action.forward.name
+    :group(group) => group.name
+  }
+}
+
+pub fn Workflow.roles(self) -> List<Role> {
+  List.filled_by(@nodes.size, node => Role {
+    rank: node,
+    needs_undo: @nodes[node].kind is :action(action) and action.undo is not :nothing,
+  })
+}
