@@ -5,7 +5,9 @@ import ./spans { Millis }
 const word_bytes = ascii_set_where(c => c is 'a'..='z' | 'A'..='Z' | '0'..='9' | '_' | '-' | '.')
 
 // Line breaks mean nothing, so a name that was also a keyword could be read in two ways.
-const keywords: List<Text> = ["workflow", "scope", "do", "undo", "nothing", "manually", "takes"]
+const keywords: List<Text> = [
+  "workflow", "scope", "do", "undo", "nothing", "manually", "takes", "after", "times",
+]
 
 pub type Reader { input: scan.Scanner }
 
@@ -65,6 +67,25 @@ pub fn Reader.span(edit self) -> Millis {
     else fail @expected("a length of time that fits on the clock, such as 500ms, 30s or 1h30m")
   _ = @input.eat_word(word_bytes)
   span
+}
+
+pub fn Reader.number(edit self, least: Int) -> Int {
+  word = @next_word()
+  if word.to_int() is some(number) and number >= least {
+    _ = @input.eat_word(word_bytes)
+    return number
+  }
+
+  fail @expected("a whole number, {least} or more")
+}
+
+// Returns none if no quote comes next. The text will be printed, so it can't hold a line break or
+// anything else that a terminal would act on.
+pub fn Reader.quoted_text(edit self) -> Text? {
+  if not @eat_symbol("\"") { return none }
+  text: Text = @input.eat_chars_while(c => c != '"' and not c.is_unsafe_to_print())
+  if not @input.eat("\"") { fail @input.error("expected a closing quote") }
+  text
 }
 
 // Consumes the keyword if it comes next, and fails if that setting has been given already.

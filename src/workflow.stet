@@ -44,6 +44,17 @@ pub fn Workflow.name(self, node: Size) -> Str {
   }
 }
 
+pub fn Workflow.step_names(self) -> Set<Text> {
+  var names = Set<Text>()
+  for node in @nodes {
+    :action(action) = node.kind else continue
+    names.add(action.forward.name)
+    if action.undo is :step(undo) { names.add(undo.name) }
+  }
+
+  names
+}
+
 pub fn Workflow.roles(self) -> List<Role> {
   List.filled_by(@nodes.size, node => Role {
     rank: node,
