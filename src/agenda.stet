@@ -1,0 +1,60 @@
+// The pretend clock, and the alarms that are set on it.
+import ./spans { Millis }
+
+// Alarms for the same moment ring in this order, and then in the order of their nodes. So a step
+// never starts at the moment of a failure that should have stopped it.
+pub type Alarm =
+  | answer  // an attempt at a step ends
+  | wake    // a step or a group may begin an attempt
+
+pub data ClockOverflow {}
+
+data Booking { at: Millis, alarm: Alarm, node: Size }
+
+// A node has at most one alarm of each kind, whose time is in `due`. The queue may also hold
+// bookings that have since been moved or canceled.
+pub type Agenda { pub readonly now: Millis, due: Map<(Size, Alarm), Millis>, queue: Heap<Booking> }
+
+fn rings_before(a: Booking, b: Booking) -> Bool {
+  (a.at, Int(a.alarm), a.node) < (b.at, Int(b.alarm), b.node)
+}
+
+pub fn Agenda.new() -> Agenda { Agenda { now: 0, due: Map(), queue: Heap() } }
+
+// Sets an alarm, or moves it if it's already set.
+pub fn Agenda.set(edit self, node: Size, alarm: Alarm, delay: Millis) {
+  at = @now.checked_add(delay) else fail ClockOverflow {}
+  @due[(node, alarm)] = at
+  @queue.push(Booking { at, alarm, node }, rings_before)
+}
+
+pub fn Agenda.is_set(self, node: Size, alarm: Alarm) -> Bool { @due.has((node, alarm)) }
+pub fn Agenda.cancel(edit self, node: Size, alarm: Alarm) { _ = @due.swap_remove((node, alarm)) }
+
+// Moves the clock on to the next alarm and returns it, or returns none if none is set.
+pub fn Agenda.ring_next(edit self) -> (Size, Alarm)? {
+  loop {
+    booking = try @queue.pop(rings_before)
+    if @due.get((booking.node, booking.alarm)) == booking.at {
+      @cancel(booking.node, booking.alarm)
+      @now = booking.at
+      return (booking.node, booking.alarm)
+    }
+  }
+}
+
+test "alarms ring by time, kind and node, unless they've been moved or canceled" {
+  var agenda = Agenda()
+  for node in reverse 0..4 { agenda.set(node, :wake, 5) }
+  agenda.set(9, :answer, 5)
+  agenda.set(3, :wake, 1)
+  agenda.set(1, :wake, 7)
+  agenda.cancel(1, :wake)
+
+  for next in [(3, Alarm.wake), (9, Alarm.answer), (0, Alarm.wake), (2, Alarm.wake)] {
+    expect agenda.ring_next() is some((node, alarm)) and node == next.0 and alarm == next.1
+  }
+
+  expect agenda.ring_next() is none and agenda.now == 5
+  expect agenda.set(0, :wake, Int.max_value()) fails ClockOverflow {}
+}
