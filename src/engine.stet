@@ -1,0 +1,196 @@
+// Runs a workflow against a script. This decides when to try each step, and the ledger decides
+// whether it may be tried.
+import ./agenda { Agenda }
+import ./ledger { Entry, Ledger, Move, Side }
+import ./script { Script }
+import ./workflow { Workflow, root }
+
+// A workflow is stuck if it's still waiting for a step that will never answer.
+pub type Ending = completed | rolled_back | stuck
+
+pub data Rehearsal {
+  ledger: Ledger,
+  ending: Ending,
+  unreached: List<Text>,  // the steps in the script that were never attempted
+}
+
+// A node is busy on one side at a time. It's unwound once a rollback has done what it can with it.
+type Phase = idle | busy(Side) | finished | unwound
+
+data Progress {
+  phase: Phase = :idle,
+
+  // For an action: how the attempt that's under way will end.
+  coming: (Move, Text)? = none,
+
+  // For a group, in its current attempt or its rollback.
+  children_visited: Size = 0,
+  children_busy: Size = 0,
+  has_failed: Bool = false,
+}
+
+type Engine {
+  flow: read Workflow,
+  script: Script,
+  ledger: Ledger,
+  agenda: Agenda,
+  progress: List<Progress>,
+}
+
+pub fn rehearse(flow: Workflow, take script: Script) -> Rehearsal {
+  var engine = Engine {
+    flow,
+    script,
+    ledger: Ledger(flow.roles()),
+    agenda: Agenda(),
+    progress: List.filled(flow.nodes.size, Progress {}),
+  }
+
+  engine.begin(root, :forward)
+  while engine.agenda.ring_next() is some((node, alarm)) {
+    match alarm {
+      :answer => engine.end_attempt(node)
+      :wake => engine.wake(node)
+    }
+  }
+
+  ending: Ending = match engine.progress[root].phase {
+    :finished => :completed
+    :unwound => :rolled_back
+    :busy(_) => :stuck
+    :idle => panic("a workflow that fails is always rolled back")
+  }
+
+  Rehearsal { ending, unreached: engine.script.unreached(), ledger: engine.ledger }
+}
+
+fn Engine.side(self, node: Size) -> Side {
+  :busy(side) = @progress[node].phase else panic("only a busy node is worked on")
+  side
+}
+
+fn Engine.record(edit self, node: Size, move: Move, detail: Str) -> Bool {
+  event = ledger.Event.step(@side(node), move)
+  @ledger.record(Entry { at: @agenda.now, node, event, detail })
+}
+
+fn Engine.remark(edit self, node: Size, detail: Str) {
+  _ = @ledger.record(Entry { at: @agenda.now, node, event: :remark, detail })
+}
+
+fn Engine.begin(edit self, node: Size, side: Side) {
+  @progress[node] = Progress { phase: :busy(side) }
+  @agenda.set(node, :wake, 0)
+}
+
+fn Engine.wake(edit self, node: Size) {
+  match (@flow.nodes[node].kind is :group(_), @side(node)) {
+    (true, _) => @advance(node)
+    (false, :forward) => @try_action(node)
+    (false, :undo) => @try_undo(node)
+  }
+}
+
+// Ends a node's turn, and lets its group carry on.
+fn Engine.end(edit self, node: Size, phase: Phase) {
+  @progress[node].phase = phase
+  parent = @flow.nodes[node].parent else return
+  @progress[parent].children_busy -= 1
+  @advance(parent)
+}
+
+// Actions
+
+fn Engine.try_action(edit self, node: Size) {
+  if not @start_attempt(node) { panic("an action is only tried once") }
+}
+
+fn Engine.try_undo(edit self, node: Size) {
+  if @flow.action(node).undo is :step(_) and @start_attempt(node) { return }
+
+  if @ledger.is_in_effect(node) {
+    reason: Text = if @ledger.latest_move(node, :forward) != :succeeded {
+      "it isn't known to have completed"
+    } else if @ledger.blocker(node) is some(later) {
+      "{@flow.name(later)} has to be dealt with first"
+    } else {
+      "that takes a person"
+    }
+
+    @remark(node, "not undone: {reason}")
+  }
+
+  @end(node, :unwound)
+}
+
+// Starts the action's step and asks the script how it will end. Returns false if the ledger
+// refuses.
+fn Engine.start_attempt(edit self, node: Size) -> Bool {
+  if not @record(node, :started, "") { return false }
+
+  step = @flow.step(node, @side(node))
+  answer = @script.answer(step.name)
+  @progress[node].coming = match answer.reply {
+    :ok => (:succeeded, "")
+    :fail(reason) => (:failed, reason)
+    :hang => return true
+  }
+
+  @agenda.set(node, :answer, answer.after else step.takes)
+  true
+}
+
+fn Engine.end_attempt(edit self, node: Size) {
+  (move, detail) = @progress[node].coming.take() else panic("an answer's alarm is set with it")
+  if not @record(node, move, detail) { panic("only an attempt that's under way ends") }
+
+  if @side(node) == :undo {
+    @end(node, :unwound)
+  } else if move == :succeeded {
+    @end(node, :finished)
+  } else {
+    @fail_upward(node)
+    @end(node, :idle)
+  }
+}
+
+// Groups
+
+// Begins the group's next child, or ends the group if there's none to begin or to wait for.
+fn Engine.advance(edit self, node: Size) {
+  side = @side(node)
+  children = @flow.group(node).children
+  while @progress[node].children_visited < children.size and @may_begin_child(node) {
+    visited = @progress[node].children_visited
+    child = children[if side == :forward { visited } else { children.size - 1 - visited }]
+    @progress[node].children_visited += 1
+    @progress[node].children_busy += 1
+    @begin(child, side)
+  }
+
+  if @progress[node].children_busy > 0 { return }
+  if side == :undo {
+    @end(node, :unwound)
+  } else if @progress[node].has_failed {
+    @give_up(node)
+  } else {
+    @end(node, :finished)
+  }
+}
+
+fn Engine.may_begin_child(self, node: Size) -> Bool {
+  @progress[node].children_busy == 0 and not @progress[node].has_failed
+}
+
+// Marks the node as failed, along with each group around it.
+fn Engine.fail_upward(edit self, node: Size) {
+  @progress[node].has_failed = true
+  if @flow.nodes[node].parent is some(parent) { @fail_upward(parent) }
+}
+
+// Ends a node that won't finish. The workflow itself is rolled back.
+fn Engine.give_up(edit self, node: Size) {
+  if node != root { return @end(node, :idle) }
+  @remark(node, "failed, so it's rolled back")
+  @begin(node, :undo)
+}
