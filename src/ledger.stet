@@ -79,7 +79,7 @@ spec fn happened(entries: [Entry], from: Int, to: Int, node: Int, side: Side, mo
 
 // If the entry at `at` starts an action that needs undoing, then before `to` that attempt
 // has failed, or the action has been undone.
-spec fn leaves_nothing(roles: [Role], entries: [Entry], at: Int, to: Int) -> Bool {
+pub spec fn leaves_nothing(roles: [Role], entries: [Entry], at: Int, to: Int) -> Bool {
   entry = entries.get(at) else return true
   role = roles.get(entry.node) else return false
   entry.event != :step(:forward, :started)

@@ -1,0 +1,72 @@
+// Judges a rehearsal by what its ledger says happened.
+import ./engine { Rehearsal }
+import ./ledger { Entry, Ledger }
+
+pub type Verdict =
+  | completed
+  | rolled_back_cleanly
+  | rolled_back_after_undo_failures
+  | not_fully_rolled_back
+  | stuck
+
+spec fn has_undo_failure(entries: [Entry]) -> Bool {
+  any entry in entries {
+    entry.event == :step(:undo, :failed) or entry.event == :step(:undo, :unanswered)
+  }
+}
+
+spec fn has_nothing_left(record: Ledger) -> Bool {
+  every at in 0..record.entries.size {
+    ledger.leaves_nothing(record.roles, record.entries, at, record.entries.size)
+  }
+}
+
+// Returns the actions that should have been undone and weren't. They're latest first, which is a
+// safe order to undo them in.
+pub fn left_behind(rehearsal: Rehearsal) -> List<Size> {
+  // Unless the workflow completed, each attempt at an action has failed, was undone or is listed.
+  claim every at, entry in rehearsal.ledger.entries {
+    rehearsal.ending == :completed
+      or ledger.leaves_nothing(
+        rehearsal.ledger.roles, rehearsal.ledger.entries, at, rehearsal.ledger.entries.size,
+      )
+      or result.has(entry.node)
+  }
+
+  var left = List<Size>()
+  for node in reverse 0..rehearsal.ledger.roles.size {
+    invariant every later in node..rehearsal.ledger.roles.size {
+      if is_left_behind(rehearsal, later) { left.has(later) }
+    }
+
+    if is_left_behind(rehearsal, node) { left.push(node) }
+  }
+
+  left
+}
+
+fn is_left_behind(rehearsal: Rehearsal, node: Size) -> Bool {
+  rehearsal.ending != :completed and rehearsal.ledger.is_in_effect(node)
+}
+
+pub fn verdict(rehearsal: Rehearsal) -> Verdict {
+  // After any attempt at an undo step has failed, the rollback is never called clean.
+  claim if has_undo_failure(rehearsal.ledger.entries) { result != :rolled_back_cleanly }
+
+  // Nor is it said to have undone everything if an action is, or may be, still in effect.
+  claim if result is :rolled_back_cleanly | :rolled_back_after_undo_failures {
+    rehearsal.ending == :rolled_back and has_nothing_left(rehearsal.ledger)
+  }
+
+  is_anything_left = not left_behind(rehearsal).is_empty()
+  has_undo_failed =
+    rehearsal.ledger.entries.any(entry => { entry.event is :step(:undo, :failed | :unanswered) })
+
+  match rehearsal.ending {
+    :completed => :completed
+    :rolled_back if is_anything_left => :not_fully_rolled_back
+    :rolled_back if has_undo_failed => :rolled_back_after_undo_failures
+    :rolled_back => :rolled_back_cleanly
+    :stuck => :stuck
+  }
+}

@@ -1,0 +1,21 @@
+import ./parser
+import ./script
+
+// Returns the verdict, and then the actions that were left behind.
+fn judged(body: Str, answers: Str) -> Text {
+  flow = parser.parse("workflow w \{ {body} }")
+  rehearsal = engine.rehearse(flow, script.parse(answers, flow))
+  var told = "{verdict(rehearsal).name}"
+  for node in left_behind(rehearsal) { told.add(" {flow.name(node)}") }
+  told
+}
+
+const chain = `do a undo A  do b undo B  do c undo nothing  do d undo D`
+
+expect judged(chain, "") == "completed"
+expect judged(chain, "a: fail") == "rolled_back_cleanly"
+expect judged(chain, "d: fail") == "rolled_back_cleanly"
+expect judged(chain, "d: fail  A: fail") == "not_fully_rolled_back a"
+expect judged(chain, "d: fail  B: fail") == "not_fully_rolled_back b a"
+expect judged(chain, "d: hang") == "stuck d b a"
+expect judged("do a undo manually  do b undo B", "b: fail") == "not_fully_rolled_back a"
