@@ -15,6 +15,9 @@ data Cue { repeats: Deque<Repeat>, was_asked: Bool = false }
 
 pub type Script { cues: Map<Text, Cue> }
 
+// Returns a script in which every step succeeds.
+pub fn Script.new() -> Script { Script { cues: Map() } }
+
 // Gives the answer to the next attempt at a step. One that the script doesn't mention succeeds.
 pub fn Script.answer(edit self, step: Str) -> Answer {
   edit cue = @cues.get(step) else return Answer { reply: :ok }

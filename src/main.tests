@@ -1,0 +1,88 @@
+// These tests run the real main on a simulated machine.
+import server/scenarios { CommandResult, run_command, write_file }
+
+const shop = """
+  workflow shop \{
+    do reserve undo release
+    do charge takes 2s undo refund
+    do ship undo manually
+    do notify undo nothing
+  }
+  """
+
+fn with_tool(scene: fn()) {
+  scenarios.run(main, autostart: false, files: [("w", shop)], scene)
+}
+
+test "a failed undo is reported, with all that it leaves behind" with scenarios {
+  expected = """
+    Timeline
+      0s  reserve  started
+      1s  reserve  succeeded
+      1s  charge   started
+      3s  charge   succeeded
+      3s  ship     started
+      4s  ship     FAILED (no van)
+      4s  shop     failed, so it's rolled back
+      4s  refund   started to undo charge
+      5s  refund   FAILED to undo charge
+      5s  reserve  not undone: charge has to be dealt with first
+
+    Undo steps taken
+      5s  refund  FAILED to undo charge
+
+    Left behind
+      charge   still in effect, since its undo failed
+      reserve  still in effect, held back by charge
+
+    Needs attention
+      refund failed. Undo charge by hand.
+      Work through what's left behind in the order listed.
+
+    In the script, but never reached
+      notify
+
+    Result: shop failed, and was NOT fully rolled back.
+
+    """
+
+  with_tool(() => {
+    write_file("s", `ship: fail "no van"  refund: fail  notify: ok`)
+    expect run_command("w s") == CommandResult { exit_code: 3, stdout: expected }
+  })
+}
+
+fn expect_report(answers: Str, code: u8, ending: Str) {
+  result = run_command("w -", input: answers)
+  expect result.exit_code == code and result.stderr == ""
+  expect result.stdout.contains(ending)
+}
+
+test "each way of ending has its words and its exit code" with scenarios {
+  with_tool(() => {
+    expect run_command("w").stdout.ends_with("attention\n  nothing\n\nResult: shop completed.\n")
+    expect_report("", 0, "Result: shop completed.")
+    expect_report("ship: fail", 1, "Result: shop failed, and was cleanly rolled back.")
+    expect_report("notify: fail", 3, "ship has no undo step. Undo it by hand.")
+    expect_report("notify: hang", 3, "notify never answered. Find out whether it happened.")
+    expect_report("ship: fail  refund: hang", 3, "Find out whether charge was undone.")
+    expect_report("ship: hang", 3, "Result: shop is stuck, and will never finish.")
+  })
+}
+
+fn refusal(message: Str) -> CommandResult {
+  CommandResult { exit_code: 2, stderr: "rehearse: {message}\n" }
+}
+
+test "input that can't be rehearsed is refused" with scenarios {
+  with_tool(() => {
+    write_file("binary", [u8(255)])
+    write_file("s", "\n  shipp: fail")
+    expect run_command("x") == refusal("x: no such file or folder")
+    expect run_command("binary") == refusal("binary: isn't UTF-8")
+    expect run_command("s") == refusal("s:2:3: expected `workflow`, but found `shipp`")
+    expect run_command("w s") == refusal("s:2:3: the workflow has no step named `shipp`")
+    expect run_command("w -", input: "ship: ok after 9223372036854775807ms")
+      == refusal("the rehearsal would outlast the clock's 292 million years")
+  })
+}

@@ -1,0 +1,119 @@
+// Words a rehearsal for the person who asked for it.
+import unicode
+import ./engine { Rehearsal }
+import ./findings { Verdict }
+import ./ledger { Entry, Ledger, Move, Side }
+import ./spans
+import ./workflow { Workflow }
+
+table summary(verdict: Verdict) -> Str {
+  :completed                       => "completed"
+  :rolled_back_cleanly             => "failed, and was cleanly rolled back"
+  :rolled_back_after_undo_failures => "failed, and was rolled back with errors"
+  :not_fully_rolled_back           => "failed, and was NOT fully rolled back"
+  :stuck                           => "is stuck, and will never finish"
+}
+
+table verb(side: Side, move: Move) -> Str {
+  :forward | :started    => "started"
+  :forward | :succeeded  => "succeeded"
+  :forward | :failed     => "FAILED"
+  :forward | :unanswered => "TIMED OUT"
+  :undo    | :started    => "started to undo"
+  :undo    | :succeeded  => "undid"
+  :undo    | :failed     => "FAILED to undo"
+  :undo    | :unanswered => "TIMED OUT undoing"
+}
+
+pub fn text(flow: Workflow, rehearsal: Rehearsal) -> Text {
+  record = rehearsal.ledger
+  left = findings.left_behind(rehearsal)
+  undo_steps =
+    record.entries.filter(entry => entry.event is :step(:undo, move) and move != :started)
+
+  var report = section("Timeline", timeline(flow, record.entries))
+  report += section("Undo steps taken", timeline(flow, undo_steps))
+  report += section("Left behind", leftovers(flow, record, left))
+  report += section("Needs attention", concerns(flow, record, left))
+  if not rehearsal.unreached.is_empty() {
+    report += section("In the script, but never reached", rehearsal.unreached.join("\n"))
+  }
+
+  report + "Result: {flow.name(workflow.root)} {summary(findings.verdict(rehearsal))}.\n"
+}
+
+fn section(title: Str, body: Str) -> Text {
+  var written = "{title}\n"
+  for line in body.lines() { written.add("  {line}\n") }
+  if body.is_empty() { written.add("  nothing\n") }
+  written + "\n"
+}
+
+fn timeline(flow: Workflow, entries: [Entry]) -> Text {
+  unicode.format_table(entries.map(entry => timeline_row(flow, entry)), [:right])
+}
+
+fn timeline_row(flow: Workflow, entry: Entry) -> List<Text> {
+  time = spans.text(entry.at)
+  :step(side, move) = entry.event else return [time, flow.name(entry.node), entry.detail]
+
+  var happened = "{verb(side, move)}"
+  if side == :undo { happened.add(" {flow.name(entry.node)}") }
+  if not entry.detail.is_empty() { happened.add(" ({entry.detail})") }
+  [time, flow.step(entry.node, side).name, happened]
+}
+
+fn leftovers(flow: Workflow, record: Ledger, left: [Size]) -> Text {
+  unicode.format_table(left.map(node => [flow.name(node), standing(flow, record, node)]), [])
+}
+
+// Says why an action that was left behind wasn't undone.
+fn standing(flow: Workflow, record: Ledger, node: Size) -> Text {
+  if record.latest_move(node, :forward) != :succeeded { return "may have happened" }
+
+  match record.latest_move(node, :undo) {
+    some(:failed) => "still in effect, since its undo failed"
+    some(_) => "may or may not have been undone"
+    none if flow.action(node).undo == :manually => "still in effect, and only a person can undo it"
+    none => match record.blocker(node) {
+      some(later) => "still in effect, held back by {flow.name(later)}"
+      none => "still in effect, since the workflow is stuck"
+    }
+  }
+}
+
+// Lists the causes that a person has to deal with, latest action first.
+fn concerns(flow: Workflow, record: Ledger, left: [Size]) -> Text {
+  left_behind = Set.of(left)
+  var written = ""
+  for node in reverse 0..flow.nodes.size {
+    if concern(flow, record, node, left_behind.has(node)) is some(line) { written.add("{line}\n") }
+  }
+
+  if left.size > 1 {
+    written.add("Work through what's left behind in the order listed.\n")
+  }
+
+  written
+}
+
+fn concern(flow: Workflow, record: Ledger, node: Size, is_left: Bool) -> Text? {
+  :action(action) = flow.nodes[node].kind else return none
+  name = action.forward.name
+  done = record.latest_move(node, :forward)
+  if done == :started {
+    return "{name} never answered. Find out whether it happened."
+  }
+
+  if not is_left { return none }
+
+  match action.undo {
+    :nothing => none
+    :manually => "{name} has no undo step. Undo it by hand."
+    :step(undo) => match try record.latest_move(node, :undo) {
+      :started | :unanswered => "{undo.name} never answered. Find out whether {name} was undone."
+      :failed => "{undo.name} failed. Undo {name} by hand."
+      :succeeded => none
+    }
+  }
+}
