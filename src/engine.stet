@@ -19,6 +19,7 @@ type Phase = idle | busy(Side) | finished | unwound
 
 data Progress {
   phase: Phase = :idle,
+  is_stopped: Bool = false,  // A group around it has failed, so it mustn't start anything new.
 
   // For an action: how the attempt that's under way will end.
   coming: (Move, Text)? = none,
@@ -84,6 +85,8 @@ fn Engine.begin(edit self, node: Size, side: Side) {
 }
 
 fn Engine.wake(edit self, node: Size) {
+  if @progress[node].is_stopped { return @give_up(node) }
+
   match (@flow.nodes[node].kind is :group(_), @side(node)) {
     (true, _) => @advance(node)
     (false, :forward) => @try_action(node)
@@ -156,7 +159,7 @@ fn Engine.end_attempt(edit self, node: Size) {
 
 // Groups
 
-// Begins the group's next child, or ends the group if there's none to begin or to wait for.
+// Begins whichever children may go next, or ends the group if there's none to begin or to wait for.
 fn Engine.advance(edit self, node: Size) {
   side = @side(node)
   children = @flow.group(node).children
@@ -171,21 +174,40 @@ fn Engine.advance(edit self, node: Size) {
   if @progress[node].children_busy > 0 { return }
   if side == :undo {
     @end(node, :unwound)
-  } else if @progress[node].has_failed {
-    @give_up(node)
-  } else {
+  } else if not @progress[node].has_failed and children.all(child => @is_over(child)) {
     @end(node, :finished)
+  } else {
+    @give_up(node)
   }
 }
 
 fn Engine.may_begin_child(self, node: Size) -> Bool {
-  @progress[node].children_busy == 0 and not @progress[node].has_failed
+  progress = @progress[node]
+  has_room = progress.children_busy == 0 or @flow.group(node).order == :parallel
+  has_room and not progress.has_failed and not progress.is_stopped
 }
 
-// Marks the node as failed, along with each group around it.
+fn Engine.is_over(self, node: Size) -> Bool { @progress[node].phase is :finished | :unwound }
+
+// Failures
+
+// Marks the node as failed, along with each group around it. This doesn't wait for the running
+// steps to answer, so that no other branch starts more work in the meantime.
 fn Engine.fail_upward(edit self, node: Size) {
+  if not @progress[node].has_failed { @stop_children(node) }
   @progress[node].has_failed = true
   if @flow.nodes[node].parent is some(parent) { @fail_upward(parent) }
+}
+
+// A step that's running can't be called back, so it's left to answer.
+fn Engine.stop_children(edit self, node: Size) {
+  :group(group) = @flow.nodes[node].kind else return
+  for child in group.children {
+    if @progress[child].phase == :busy(:forward) and not @progress[child].is_stopped {
+      @progress[child].is_stopped = true
+      @stop_children(child)
+    }
+  }
 }
 
 // Ends a node that won't finish. The workflow itself is rolled back.

@@ -51,3 +51,46 @@ test "a step that never answers leaves the workflow stuck" {
   expect starts(chain, "b: hang") == "0s a, 1s b: stuck"
   expect starts(chain, "c: fail  B: hang") == "0s a, 1s b, 6s c, 7s B: stuck"
 }
+
+const branches = `
+  do a undo A
+  parallel p {
+    scope left { do l1 undo L1  do l2 undo L2  do l3 undo L3 }
+    do r takes 10s undo R takes 5s
+  }
+  do z undo Z
+  `
+
+test "branches run side by side, and the next action waits for them all" {
+  expect starts(branches, "") == "0s a, 1s l1, 1s r, 2s l2, 3s l3, 11s z: completed"
+}
+
+test "branches are undone side by side, and the action before them waits for them all" {
+  expect starts(branches, "z: fail")
+    .ends_with("z, 12s L3, 12s R, 13s L2, 14s L1, 17s A: rolled_back")
+}
+
+test "a step that's running when another branch fails is waited for, and then undone" {
+  expect starts(branches, "l2: fail")
+    == "0s a, 1s l1, 1s r, 2s l2, 11s L1, 11s R, 16s A: rolled_back"
+}
+
+test "nothing starts at the moment when another branch fails" {
+  expect starts(branches, "r: fail after 1s") == "0s a, 1s l1, 1s r, 2s L1, 3s A: rolled_back"
+}
+
+test "a failed undo holds back its own branch, but not the others" {
+  expect starts(branches, "z: fail  L3: fail").ends_with("z, 12s L3, 12s R: rolled_back")
+  expect starts(branches, "z: fail  R: fail").ends_with("12s R, 13s L2, 14s L1: rolled_back")
+}
+
+test "a failure stops the outer branches while its own group is still waiting" {
+  nested = `
+    parallel outer {
+      parallel inner { do x undo X  do slow takes 9s undo nothing }
+      scope other { do y takes 2s undo Y  do z undo Z }
+    }
+    `
+
+  expect starts(nested, "x: fail") == "0s x, 0s slow, 0s y, 9s Y: rolled_back"
+}

@@ -1,6 +1,6 @@
 // Reads a workflow's text. README.md describes the language.
 import ./reader { Reader }
-import ./workflow { Action, Group, Node, Step, Undo, Workflow }
+import ./workflow { Action, Group, Node, Order, Step, Undo, Workflow }
 
 // The parser and the engine recurse once for each level, so this keeps them within the stack.
 const max_nesting = 1000
@@ -10,7 +10,7 @@ type Parser { input: Reader, nodes: List<Node> = [], names: Set<Text> = Set() }
 pub fn parse(text: Str) -> Workflow {
   var parser = Parser { input: Reader(text) }
   if not parser.input.eat_keyword("workflow") { fail parser.input.expected("`workflow`") }
-  parser.group(none, 0)
+  parser.group(:sequence, none, 0)
   if not parser.input.is_at_end() { fail parser.input.expected("the end of the file") }
   Workflow { nodes: parser.nodes }
 }
@@ -27,13 +27,13 @@ fn Parser.new_name(edit self) -> Text {
   name
 }
 
-fn Parser.group(edit self, parent: Size?, depth: Int) {
+fn Parser.group(edit self, order: Order, parent: Size?, depth: Int) {
   mark = @input.mark()
   if depth > max_nesting {
     fail @input.error_at(mark, "groups are nested more than {max_nesting} deep")
   }
 
-  var group = Group { name: @new_name() }
+  var group = Group { name: @new_name(), order }
   if not @input.eat_symbol("\{") { fail @input.expected("`\{`") }
 
   // The group takes its place before its children do, and is filled in after them.
@@ -57,9 +57,11 @@ fn Parser.child(edit self, parent: Size, depth: Int) {
     undo = @undo(forward.name)
     @nodes.push(Node { parent, kind: :action(Action { forward, undo }) })
   } else if @input.eat_keyword("scope") {
-    @group(parent, depth)
+    @group(:sequence, parent, depth)
+  } else if @input.eat_keyword("parallel") {
+    @group(:parallel, parent, depth)
   } else {
-    fail @input.expected("`do`, `scope` or `}`")
+    fail @input.expected("`do`, `scope`, `parallel` or `}`")
   }
 }
 

@@ -9,7 +9,9 @@ pub type Undo = step(Step) | nothing | manually
 
 pub data Action { forward: Step, undo: Undo }
 
-pub data Group { name: Text, children: List<Size> = [] }
+pub type Order = sequence | parallel
+
+pub data Group { name: Text, order: Order, children: List<Size> = [] }
 
 pub type Kind = action(Action) | group(Group)
 
@@ -56,8 +58,26 @@ pub fn Workflow.step_names(self) -> Set<Text> {
 }
 
 pub fn Workflow.roles(self) -> List<Role> {
+  ranks = @ranks()
   List.filled_by(@nodes.size, node => Role {
-    rank: node,
+    rank: ranks[node],
     needs_undo: @nodes[node].kind is :action(action) and action.undo is not :nothing,
   })
+}
+
+// Numbers the nodes as if the branches of every parallel group were written in the opposite order.
+fn Workflow.ranks(self) -> List<Int> {
+  var ranks = List.filled(@nodes.size, 0), next_rank = 0
+  var stack: List<Size> = [root]
+  while stack.pop() is some(node) {
+    ranks[node] = next_rank
+    next_rank += 1
+    :group(group) = @nodes[node].kind else continue
+    match group.order {
+      :sequence => stack.extend(group.children.reversed())
+      :parallel => stack.extend(group.children)
+    }
+  }
+
+  ranks
 }
