@@ -1,9 +1,10 @@
 // Runs a workflow against a script. This decides when to try each step, and the ledger decides
 // whether it may be tried.
-import ./agenda { Agenda }
+import ./agenda { Agenda, ClockOverflow }
 import ./ledger { Entry, Ledger, Move, Side }
 import ./script { Script }
-import ./workflow { Workflow, root }
+import ./spans
+import ./workflow { Retry, Workflow, root }
 
 // A workflow is stuck if it's still waiting for a step that will never answer.
 pub type Ending = completed | rolled_back | stuck
@@ -19,6 +20,7 @@ type Phase = idle | busy(Side) | finished | unwound
 
 data Progress {
   phase: Phase = :idle,
+  attempts: Int = 0,
   is_stopped: Bool = false,  // A group around it has failed, so it mustn't start anything new.
 
   // For an action: how the attempt that's under way will end.
@@ -88,7 +90,7 @@ fn Engine.wake(edit self, node: Size) {
   if @progress[node].is_stopped { return @give_up(node) }
 
   match (@flow.nodes[node].kind is :group(_), @side(node)) {
-    (true, _) => @advance(node)
+    (true, _) => @try_group(node)
     (false, :forward) => @try_action(node)
     (false, :undo) => @try_undo(node)
   }
@@ -105,7 +107,7 @@ fn Engine.end(edit self, node: Size, phase: Phase) {
 // Actions
 
 fn Engine.try_action(edit self, node: Size) {
-  if not @start_attempt(node) { panic("an action is only tried once") }
+  if not @start_attempt(node) { panic("an action is only tried again after it has failed") }
 }
 
 fn Engine.try_undo(edit self, node: Size) {
@@ -129,7 +131,12 @@ fn Engine.try_undo(edit self, node: Size) {
 // Starts the action's step and asks the script how it will end. Returns false if the ledger
 // refuses.
 fn Engine.start_attempt(edit self, node: Size) -> Bool {
-  if not @record(node, :started, "") { return false }
+  attempt = @progress[node].attempts + 1
+  if not @record(node, :started, if attempt == 1 { "" } else { "attempt {attempt}" }) {
+    return false
+  }
+
+  @progress[node].attempts = attempt
 
   step = @flow.step(node, @side(node))
   answer = @script.answer(step.name)
@@ -147,17 +154,21 @@ fn Engine.end_attempt(edit self, node: Size) {
   (move, detail) = @progress[node].coming.take() else panic("an answer's alarm is set with it")
   if not @record(node, move, detail) { panic("only an attempt that's under way ends") }
 
-  if @side(node) == :undo {
-    @end(node, :unwound)
-  } else if move == :succeeded {
-    @end(node, :finished)
-  } else {
-    @fail_upward(node)
-    @end(node, :idle)
+  is_forward = @side(node) == :forward
+  if move == :succeeded {
+    return @end(node, if is_forward { :finished } else { :unwound })
   }
+
+  if is_forward { @fail_upward(node) }
+  @retry_or_give_up(node)
 }
 
 // Groups
+
+fn Engine.try_group(edit self, node: Size) {
+  @progress[node].attempts += 1
+  @advance(node)
+}
 
 // Begins whichever children may go next, or ends the group if there's none to begin or to wait for.
 fn Engine.advance(edit self, node: Size) {
@@ -191,11 +202,12 @@ fn Engine.is_over(self, node: Size) -> Bool { @progress[node].phase is :finished
 
 // Failures
 
-// Marks the node as failed, along with each group around it. This doesn't wait for the running
-// steps to answer, so that no other branch starts more work in the meantime.
+// Marks the node's attempt as failed, and those of the groups around it if it can't recover. This
+// doesn't wait for the running steps to answer, so that no other branch starts more work meanwhile.
 fn Engine.fail_upward(edit self, node: Size) {
   if not @progress[node].has_failed { @stop_children(node) }
   @progress[node].has_failed = true
+  if @may_retry(node) { return }
   if @flow.nodes[node].parent is some(parent) { @fail_upward(parent) }
 }
 
@@ -205,13 +217,46 @@ fn Engine.stop_children(edit self, node: Size) {
   for child in group.children {
     if @progress[child].phase == :busy(:forward) and not @progress[child].is_stopped {
       @progress[child].is_stopped = true
+      @cut_wait_short(child)
       @stop_children(child)
     }
   }
 }
 
+fn Engine.cut_wait_short(edit self, node: Size) {
+  if @agenda.is_set(node, :wake) { @agenda.set(node, :wake, 0) }
+}
+
+fn Engine.retry(self, node: Size) -> Retry {
+  match @flow.nodes[node].kind {
+    :action(_) => @flow.step(node, @side(node)).retry
+    :group(_) => Retry {}
+  }
+}
+
+fn Engine.may_retry(self, node: Size) -> Bool {
+  progress = @progress[node]
+  progress.attempts <= @retry(node).count and not progress.is_stopped
+}
+
+fn Engine.retry_or_give_up(edit self, node: Size) {
+  if not @may_retry(node) { return @give_up(node) }
+
+  wait = @retry(node).wait_after(@progress[node].attempts) else fail ClockOverflow {}
+  if wait > 0 {
+    @remark(node, "waiting {spans.text(wait)} to retry{@of_undo(node)}")
+  }
+
+  @agenda.set(node, :wake, wait)
+}
+
+fn Engine.of_undo(self, node: Size) -> Str {
+  if @side(node) == :undo { " its undo" } else { "" }
+}
+
 // Ends a node that won't finish. The workflow itself is rolled back.
 fn Engine.give_up(edit self, node: Size) {
+  if @side(node) == :undo { return @end(node, :unwound) }
   if node != root { return @end(node, :idle) }
   @remark(node, "failed, so it's rolled back")
   @begin(node, :undo)

@@ -94,3 +94,27 @@ test "a failure stops the outer branches while its own group is still waiting" {
 
   expect starts(nested, "x: fail") == "0s x, 0s slow, 0s y, 9s Y: rolled_back"
 }
+
+test "a failed step is retried after growing waits, until it succeeds or runs out of retries" {
+  body = "do a undo A  do b retry 3 wait 2s backoff 3 undo B"
+  expect starts(body, "b: fail, ok") == "0s a, 1s b, 4s b: completed"
+  expect starts(body, "b: fail") == "0s a, 1s b, 4s b, 11s b, 30s b, 31s A: rolled_back"
+  expect starts("do a retry 1 undo A", "a: fail") == "0s a, 1s a: rolled_back"
+}
+
+test "an undo step has retries of its own" {
+  body = "do a undo A  do b retry 1 undo B retry 1 wait 5s  do c undo C"
+  expect starts(body, "b: fail, ok  c: fail  B: fail, ok")
+    .ends_with("4s B, 10s B, 11s A: rolled_back")
+  expect starts(body, "c: fail  B: fail").ends_with("3s B, 9s B: rolled_back")
+}
+
+test "a step that will be retried doesn't stop other branches, but they can stop its retries" {
+  body = "parallel p \{ do a retry 1 wait 1h undo A  scope s \{ do b undo B  do c undo C } }"
+  expect starts(body, "a: fail, ok") == "0s a, 0s b, 1s c, 1h1s a: completed"
+  expect starts(body, "a: fail, ok  c: fail") == "0s a, 0s b, 1s c, 2s B: rolled_back"
+}
+
+test "waits that outgrow the clock are an error" {
+  expect starts("do a retry 99 wait 1s backoff 2 undo A", "a: fail") fails ClockOverflow {}
+}

@@ -19,3 +19,6 @@ expect judged(chain, "d: fail  A: fail") == "not_fully_rolled_back a"
 expect judged(chain, "d: fail  B: fail") == "not_fully_rolled_back b a"
 expect judged(chain, "d: hang") == "stuck d b a"
 expect judged("do a undo manually  do b undo B", "b: fail") == "not_fully_rolled_back a"
+
+expect judged("do a undo A retry 1  do b undo B", "b: fail  A: fail, ok")
+  == "rolled_back_after_undo_failures"

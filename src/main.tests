@@ -86,3 +86,15 @@ test "input that can't be rehearsed is refused" with scenarios {
       == refusal("the rehearsal would outlast the clock's 292 million years")
   })
 }
+
+test "a rollback isn't clean if an undo step needed a retry" with scenarios {
+  with_tool(() => {
+    write_file("w", `workflow w { do a undo un-a retry 1  do b undo un-b }`)
+    expect_report(
+      "b: fail  un-a: fail, ok",
+      3,
+      "un-a failed before it succeeded. Check that a was undone properly.\n\n"
+        + "Result: w failed, and was rolled back with errors.",
+    )
+  })
+}

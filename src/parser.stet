@@ -1,6 +1,6 @@
 // Reads a workflow's text. README.md describes the language.
 import ./reader { Reader }
-import ./workflow { Action, Group, Node, Order, Step, Undo, Workflow }
+import ./workflow { Action, Group, Node, Order, Retry, Step, Undo, Workflow }
 
 // The parser and the engine recurse once for each level, so this keeps them within the stack.
 const max_nesting = 1000
@@ -78,6 +78,20 @@ fn Parser.undo(edit self, action: Str) -> Undo {
 fn Parser.step(edit self) -> Step {
   var step = Step { name: @new_name() }, given = Set<Text>()
   loop {
-    if @input.eat_setting("takes", edit given) { step.takes = @input.span() } else { return step }
+    if @input.eat_setting("takes", edit given) {
+      step.takes = @input.span()
+    } else if @input.eat_setting("retry", edit given) {
+      step.retry = @retry()
+    } else {
+      return step
+    }
   }
+}
+
+fn Parser.retry(edit self) -> Retry {
+  count = @input.number(least: 0)
+  if not @input.eat_keyword("wait") { return Retry { count } }
+  wait = @input.span()
+  backoff = if @input.eat_keyword("backoff") { @input.number(least: 1) } else { 1 }
+  Retry { count, wait, backoff }
 }

@@ -39,3 +39,9 @@ test "nesting that would overflow the stack is refused" {
   for level in 0..5000 { text.add(" scope s{level} \{") }
   expect problem(text).ends_with("groups are nested more than 1000 deep")
 }
+
+expect problem(`workflow w { do a retry -1 undo b }`)
+  == "1:25 expected a whole number, 0 or more, but found `-1`"
+
+expect problem(`workflow w { do a retry 1 wait 1s backoff 0 undo b }`)
+  == "1:43 expected a whole number, 1 or more, but found `0`"

@@ -90,11 +90,27 @@ fn concerns(flow: Workflow, record: Ledger, left: [Size]) -> Text {
     if concern(flow, record, node, left_behind.has(node)) is some(line) { written.add("{line}\n") }
   }
 
+  for node in undone_after_failures(record) {
+    written.add("{flow.step(node, :undo).name} failed before it succeeded. ")
+    written.add("Check that {flow.name(node)} was undone properly.\n")
+  }
+
   if left.size > 1 {
     written.add("Work through what's left behind in the order listed.\n")
   }
 
   written
+}
+
+fn undone_after_failures(record: Ledger) -> Set<Size> {
+  var nodes = Set<Size>()
+  for entry in record.entries {
+    if entry.event == :step(:undo, :failed) and not record.is_in_effect(entry.node) {
+      nodes.add(entry.node)
+    }
+  }
+
+  nodes
 }
 
 fn concern(flow: Workflow, record: Ledger, node: Size, is_left: Bool) -> Text? {

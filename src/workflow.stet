@@ -2,8 +2,20 @@
 import ./ledger { Role, Side }
 import ./spans { Millis }
 
+// There may be `count` more attempts after the first. Each wait is `backoff` times the one before.
+pub data Retry { count: Int = 0, wait: Millis = 0, backoff: Int = 1 }
+  where count >= 0 and backoff >= 1
+
+// Returns the wait after this many attempts, or none if it's too long for the clock.
+pub fn Retry.wait_after(self, attempts: Int) -> Millis? {
+  require attempts >= 1
+
+  if @wait == 0 { return 0 }
+  Millis.of(try @wait.checked_mul(try @backoff.checked_pow(attempts - 1)))
+}
+
 // Something that the workflow asks the outside world to do, and that the script answers.
-pub data Step { name: Text, takes: Millis = 1000 }
+pub data Step { name: Text, takes: Millis = 1000, retry: Retry = Retry {} }
 
 pub type Undo = step(Step) | nothing | manually
 
