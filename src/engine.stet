@@ -166,7 +166,9 @@ fn Engine.end_attempt(edit self, node: Size) {
 // Groups
 
 fn Engine.try_group(edit self, node: Size) {
-  @progress[node].attempts += 1
+  attempts = @progress[node].attempts + 1
+  @progress[node] = Progress { phase: @progress[node].phase, attempts }
+  if attempts > 1 { @remark(node, "resumed (attempt {attempts})") }
   @advance(node)
 }
 
@@ -178,6 +180,8 @@ fn Engine.advance(edit self, node: Size) {
     visited = @progress[node].children_visited
     child = children[if side == :forward { visited } else { children.size - 1 - visited }]
     @progress[node].children_visited += 1
+    if side == :forward and @is_over(child) { continue }  // An earlier attempt finished it.
+
     @progress[node].children_busy += 1
     @begin(child, side)
   }
@@ -188,7 +192,7 @@ fn Engine.advance(edit self, node: Size) {
   } else if not @progress[node].has_failed and children.all(child => @is_over(child)) {
     @end(node, :finished)
   } else {
-    @give_up(node)
+    @retry_or_give_up(node)
   }
 }
 
@@ -230,7 +234,7 @@ fn Engine.cut_wait_short(edit self, node: Size) {
 fn Engine.retry(self, node: Size) -> Retry {
   match @flow.nodes[node].kind {
     :action(_) => @flow.step(node, @side(node)).retry
-    :group(_) => Retry {}
+    :group(group) => group.retry
   }
 }
 

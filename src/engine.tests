@@ -118,3 +118,21 @@ test "a step that will be retried doesn't stop other branches, but they can stop
 test "waits that outgrow the clock are an error" {
   expect starts("do a retry 99 wait 1s backoff 2 undo A", "a: fail") fails ClockOverflow {}
 }
+
+test "a scope's retry resumes at the step that failed" {
+  body = `do a undo A  scope s retry 1 wait 10s { do b undo B  do c retry 1 undo C }`
+  expect starts(body, "c: fail times 3, ok") == "0s a, 1s b, 2s c, 3s c, 14s c, 15s c: completed"
+  expect starts(body, "c: fail").ends_with("3s c, 14s c, 15s c, 16s B, 17s A: rolled_back")
+}
+
+test "a retry resumes the branches that were stopped, and leaves the finished ones alone" {
+  expect starts(branches, "l2: fail, ok", "retry 1")
+    == "0s a, 1s l1, 1s r, 2s l2, 11s l2, 12s l3, 13s z: completed"
+  expect starts(branches, "r: fail after 1s, ok", "retry 1")
+    == "0s a, 1s l1, 1s r, 2s l2, 2s r, 3s l3, 12s z: completed"
+}
+
+test "a scope that will be retried doesn't stop the branches beside it" {
+  body = `parallel p { scope s retry 1 { do a undo A }  scope t { do b undo B  do c undo C } }`
+  expect starts(body, "a: fail, ok") == "0s a, 0s b, 1s a, 1s c: completed"
+}

@@ -33,8 +33,7 @@ fn Parser.group(edit self, order: Order, parent: Size?, depth: Int) {
     fail @input.error_at(mark, "groups are nested more than {max_nesting} deep")
   }
 
-  var group = Group { name: @new_name(), order }
-  if not @input.eat_symbol("\{") { fail @input.expected("`\{`") }
+  var group = @heading(order)
 
   // The group takes its place before its children do, and is filled in after them.
   node = @nodes.size
@@ -49,6 +48,20 @@ fn Parser.group(edit self, order: Order, parent: Size?, depth: Int) {
   }
 
   @nodes[node].kind = :group(group)
+}
+
+// Reads a group's name and settings, and its opening brace.
+fn Parser.heading(edit self, order: Order) -> Group {
+  var group = Group { name: @new_name(), order }, given = Set<Text>()
+  while not @input.eat_symbol("\{") {
+    if @input.eat_setting("retry", edit given) {
+      group.retry = @retry()
+    } else {
+      fail @input.expected("`retry` or `\{`")
+    }
+  }
+
+  group
 }
 
 fn Parser.child(edit self, parent: Size, depth: Int) {

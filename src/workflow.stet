@@ -23,7 +23,7 @@ pub data Action { forward: Step, undo: Undo }
 
 pub type Order = sequence | parallel
 
-pub data Group { name: Text, order: Order, children: List<Size> = [] }
+pub data Group { name: Text, order: Order, retry: Retry = Retry {}, children: List<Size> = [] }
 
 pub type Kind = action(Action) | group(Group)
 
