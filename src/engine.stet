@@ -3,7 +3,7 @@
 import ./agenda { Agenda, ClockOverflow }
 import ./ledger { Entry, Ledger, Move, Side }
 import ./script { Script }
-import ./spans
+import ./spans { Millis }
 import ./workflow { Retry, Workflow, root }
 
 // A workflow is stuck if it's still waiting for a step that will never answer.
@@ -22,6 +22,7 @@ data Progress {
   phase: Phase = :idle,
   attempts: Int = 0,
   is_stopped: Bool = false,  // A group around it has failed, so it mustn't start anything new.
+  is_final: Bool = false,    // It mustn't be tried again, even if it has retries left.
 
   // For an action: how the attempt that's under way will end.
   coming: (Move, Text)? = none,
@@ -87,7 +88,7 @@ fn Engine.begin(edit self, node: Size, side: Side) {
 }
 
 fn Engine.wake(edit self, node: Size) {
-  if @progress[node].is_stopped { return @give_up(node) }
+  if @progress[node].is_stopped or @progress[node].is_final { return @give_up(node) }
 
   match (@flow.nodes[node].kind is :group(_), @side(node)) {
     (true, _) => @try_group(node)
@@ -140,26 +141,36 @@ fn Engine.start_attempt(edit self, node: Size) -> Bool {
 
   step = @flow.step(node, @side(node))
   answer = @script.answer(step.name)
-  @progress[node].coming = match answer.reply {
-    :ok => (:succeeded, "")
-    :fail(reason) => (:failed, reason)
-    :hang => return true
+  delay = answer.after else step.takes
+  if step.timeout is some(timeout) and (answer.reply is :hang or delay > timeout) {
+    @end_attempt_after(node, timeout, :unanswered, "no answer in {spans.text(timeout)}")
+    return true
   }
 
-  @agenda.set(node, :answer, answer.after else step.takes)
+  match answer.reply {
+    :ok => @end_attempt_after(node, delay, :succeeded, "")
+    :fail(reason) => @end_attempt_after(node, delay, :failed, reason)
+    :hang => {}
+  }
+
   true
+}
+
+fn Engine.end_attempt_after(edit self, node: Size, delay: Millis, move: Move, detail: Str) {
+  @progress[node].coming = (move, detail)
+  @agenda.set(node, :answer, delay)
 }
 
 fn Engine.end_attempt(edit self, node: Size) {
   (move, detail) = @progress[node].coming.take() else panic("an answer's alarm is set with it")
   if not @record(node, move, detail) { panic("only an attempt that's under way ends") }
 
-  is_forward = @side(node) == :forward
   if move == :succeeded {
-    return @end(node, if is_forward { :finished } else { :unwound })
+    return @end(node, if @side(node) == :forward { :finished } else { :unwound })
   }
 
-  if is_forward { @fail_upward(node) }
+  doubtful_step: Text? = if move == :unanswered { @flow.step(node, @side(node)).name } else { none }
+  @fail_upward(node, doubtful_step)
   @retry_or_give_up(node)
 }
 
@@ -208,11 +219,17 @@ fn Engine.is_over(self, node: Size) -> Bool { @progress[node].phase is :finished
 
 // Marks the node's attempt as failed, and those of the groups around it if it can't recover. This
 // doesn't wait for the running steps to answer, so that no other branch starts more work meanwhile.
-fn Engine.fail_upward(edit self, node: Size) {
+// `doubtful_step` is the step that went unanswered, if that's the cause.
+fn Engine.fail_upward(edit self, node: Size, doubtful_step: Text?) {
+  if doubtful_step is some(step) {
+    if @may_retry(node) { @remark(node, "not retried: {step} may have succeeded") }
+    @progress[node].is_final = true
+  }
+
   if not @progress[node].has_failed { @stop_children(node) }
   @progress[node].has_failed = true
-  if @may_retry(node) { return }
-  if @flow.nodes[node].parent is some(parent) { @fail_upward(parent) }
+  if @may_retry(node) or @side(node) == :undo { return }
+  if @flow.nodes[node].parent is some(parent) { @fail_upward(parent, doubtful_step) }
 }
 
 // A step that's running can't be called back, so it's left to answer.
@@ -240,7 +257,7 @@ fn Engine.retry(self, node: Size) -> Retry {
 
 fn Engine.may_retry(self, node: Size) -> Bool {
   progress = @progress[node]
-  progress.attempts <= @retry(node).count and not progress.is_stopped
+  progress.attempts <= @retry(node).count and not progress.is_stopped and not progress.is_final
 }
 
 fn Engine.retry_or_give_up(edit self, node: Size) {

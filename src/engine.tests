@@ -136,3 +136,29 @@ test "a scope that will be retried doesn't stop the branches beside it" {
   body = `parallel p { scope s retry 1 { do a undo A }  scope t { do b undo B  do c undo C } }`
   expect starts(body, "a: fail, ok") == "0s a, 0s b, 1s a, 1s c: completed"
 }
+
+test "a step that times out isn't retried or undone, and holds back the actions before it" {
+  body = "do a undo A  do b timeout 5s retry 3 undo B"
+  expect moves(body, each("b: hang", "b: ok after 6s", "b: fail after 6s, ok"), "retry 3")
+    == "0s a started, 1s a succeeded, 1s b started, 6s b unanswered: rolled_back"
+}
+
+test "an answer at the very moment of the timeout counts" {
+  expect starts("do a timeout 5s undo A", "a: ok after 5s") == "0s a: completed"
+}
+
+test "an undo step that times out isn't retried" {
+  expect starts("do a undo A  do b undo B timeout 5s retry 3  do c undo C", "c: fail  B: hang")
+    == "0s a, 1s b, 2s c, 3s B: rolled_back"
+}
+
+test "a timeout rules out a retry that was already due, and so stops the outer branches" {
+  body = `
+    parallel outer {
+      parallel inner retry 1 { do x undo X  do slow timeout 5s undo SLOW }
+      scope other { do y takes 5s undo Y  do z undo Z }
+    }
+    `
+
+  expect starts(body, "x: fail, ok  slow: hang") == "0s x, 0s slow, 0s y, 5s Y: rolled_back"
+}

@@ -22,3 +22,6 @@ expect judged("do a undo manually  do b undo B", "b: fail") == "not_fully_rolled
 
 expect judged("do a undo A retry 1  do b undo B", "b: fail  A: fail, ok")
   == "rolled_back_after_undo_failures"
+
+expect judged("do a undo A  do b timeout 5s undo B", "b: hang") == "not_fully_rolled_back b a"
+expect judged("do a undo A  do b timeout 5s undo nothing", "b: hang") == "rolled_back_cleanly"

@@ -93,6 +93,8 @@ fn Parser.step(edit self) -> Step {
   loop {
     if @input.eat_setting("takes", edit given) {
       step.takes = @input.span()
+    } else if @input.eat_setting("timeout", edit given) {
+      step.timeout = @input.span()
     } else if @input.eat_setting("retry", edit given) {
       step.retry = @retry()
     } else {

@@ -117,7 +117,7 @@ fn concern(flow: Workflow, record: Ledger, node: Size, is_left: Bool) -> Text? {
   :action(action) = flow.nodes[node].kind else return none
   name = action.forward.name
   done = record.latest_move(node, :forward)
-  if done == :started {
+  if done == :started or (done == :unanswered and is_left) {
     return "{name} never answered. Find out whether it happened."
   }
 
