@@ -1,10 +1,12 @@
 // The pretend clock, and the alarms that are set on it.
 import ./spans { Millis }
 
-// Alarms for the same moment ring in this order, and then in the order of their nodes. So a step
-// never starts at the moment of a failure that should have stopped it.
+// Alarms for the same moment ring in this order, and then in the order of their nodes. So an answer
+// at the very moment of a limit counts, and no step starts at the moment when it should be stopped.
 pub type Alarm =
   | answer  // an attempt at a step ends
+  | limit   // a group's time is up
+  | cutoff  // a group's grace is up
   | wake    // a step or a group may begin an attempt
 
 pub data ClockOverflow {}

@@ -54,6 +54,8 @@ pub fn rehearse(flow: Workflow, take script: Script) -> Rehearsal {
   while engine.agenda.ring_next() is some((node, alarm)) {
     match alarm {
       :answer => engine.end_attempt(node)
+      :limit => engine.reach_limit(node)
+      :cutoff => engine.cut_off(node, "cut off by {flow.name(node)}'s limit")
       :wake => engine.wake(node)
     }
   }
@@ -85,6 +87,10 @@ fn Engine.remark(edit self, node: Size, detail: Str) {
 fn Engine.begin(edit self, node: Size, side: Side) {
   @progress[node] = Progress { phase: :busy(side) }
   @agenda.set(node, :wake, 0)
+  @cancel_limit(node)
+  if side == :forward and @flow.limit(node) is some(limit) {
+    @agenda.set(node, :limit, limit.within)
+  }
 }
 
 fn Engine.wake(edit self, node: Size) {
@@ -100,6 +106,7 @@ fn Engine.wake(edit self, node: Size) {
 // Ends a node's turn, and lets its group carry on.
 fn Engine.end(edit self, node: Size, phase: Phase) {
   @progress[node].phase = phase
+  @cancel_limit(node)
   parent = @flow.nodes[node].parent else return
   @progress[parent].children_busy -= 1
   @advance(parent)
@@ -281,4 +288,30 @@ fn Engine.give_up(edit self, node: Size) {
   if node != root { return @end(node, :idle) }
   @remark(node, "failed, so it's rolled back")
   @begin(node, :undo)
+}
+
+// Time limits
+
+fn Engine.cancel_limit(edit self, node: Size) {
+  @agenda.cancel(node, :limit)
+  @agenda.cancel(node, :cutoff)
+}
+
+fn Engine.reach_limit(edit self, node: Size) {
+  limit = @flow.limit(node) else panic("only a group with a limit sets this alarm")
+  @remark(node, "REACHED ITS LIMIT of {spans.text(limit.within)}")
+  @progress[node].is_final = true
+  @fail_upward(node, none)
+  @cut_wait_short(node)
+  @agenda.set(node, :cutoff, limit.grace)
+}
+
+// Stops waiting for the actions that are running inside the node. Undo steps are left to finish.
+fn Engine.cut_off(edit self, node: Size, detail: Str) {
+  match @flow.nodes[node].kind {
+    :group(group) => for child in group.children { @cut_off(child, detail) }
+    :action(_) => if @ledger.latest_move(node, :forward) == :started {
+      @end_attempt_after(node, 0, :unanswered, detail)
+    }
+  }
 }

@@ -162,3 +162,36 @@ test "a timeout rules out a retry that was already due, and so stops the outer b
 
   expect starts(body, "x: fail, ok  slow: hang") == "0s x, 0s slow, 0s y, 5s Y: rolled_back"
 }
+
+test "a group that ends at the very moment of its limit is in time, but nothing starts then" {
+  expect starts(chain, "", "limit 8s") == "0s a, 1s b, 6s c, 7s d: completed"
+  expect starts(chain, "", "limit 7s") == "0s a, 1s b, 6s c, 7s C, 8s B, 10s A: rolled_back"
+  expect starts(chain, "", "limit 0s") == ": rolled_back"
+}
+
+test "a limit cuts off a running step, whose outcome is then unknown" {
+  expect moves(chain, each("", "b: hang"), "limit 3s").ends_with("3s b unanswered: rolled_back")
+  expect moves(chain, "", "limit 3s grace 2s").ends_with("5s b unanswered: rolled_back")
+}
+
+test "a step that succeeds within the grace is too late, and is undone" {
+  expect starts(chain, "", "limit 3s grace 3s") == "0s a, 1s b, 6s B, 8s A: rolled_back"
+  expect starts("do a takes 2s undo A", "", "limit 1s grace 5s") == "0s a, 2s A: rolled_back"
+}
+
+test "a limit covers all of a group's attempts, and cuts its waits short" {
+  expect starts(chain, "b: fail", "limit 20s retry 9 wait 6s")
+    == "0s a, 1s b, 12s b, 20s A: rolled_back"
+  expect starts("do a undo A  do b retry 1 wait 1h undo B", "b: fail", "limit 1m")
+    == "0s a, 1s b, 1m A: rolled_back"
+}
+
+test "an outer retry gives a group its time again" {
+  body = `scope s limit 2s { do a undo A  do b undo B  do c undo C }`
+  expect starts(body, "", "retry 1 wait 1s") == "0s a, 1s b, 3s c: completed"
+}
+
+test "a limit doesn't apply to the rollback" {
+  expect moves(chain, "b: fail  A: ok after 1h", "limit 10s")
+    .ends_with("1h6s A succeeded: rolled_back")
+}

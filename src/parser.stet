@@ -1,6 +1,6 @@
 // Reads a workflow's text. README.md describes the language.
 import ./reader { Reader }
-import ./workflow { Action, Group, Node, Order, Retry, Step, Undo, Workflow }
+import ./workflow { Action, Group, Limit, Node, Order, Retry, Step, Undo, Workflow }
 
 // The parser and the engine recurse once for each level, so this keeps them within the stack.
 const max_nesting = 1000
@@ -56,8 +56,12 @@ fn Parser.heading(edit self, order: Order) -> Group {
   while not @input.eat_symbol("\{") {
     if @input.eat_setting("retry", edit given) {
       group.retry = @retry()
+    } else if @input.eat_setting("limit", edit given) {
+      within = @input.span()
+      grace = if @input.eat_keyword("grace") { @input.span() } else { 0 }
+      group.limit = Limit { within, grace }
     } else {
-      fail @input.expected("`retry` or `\{`")
+      fail @input.expected("`retry`, `limit` or `\{`")
     }
   }
 

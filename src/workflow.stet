@@ -23,7 +23,17 @@ pub data Action { forward: Step, undo: Undo }
 
 pub type Order = sequence | parallel
 
-pub data Group { name: Text, order: Order, retry: Retry = Retry {}, children: List<Size> = [] }
+// A group fails if it isn't done `within` this time, counting all its attempts. The steps that are
+// running then have `grace` more in which to answer.
+pub data Limit { within: Millis, grace: Millis }
+
+pub data Group {
+  name: Text,
+  order: Order,
+  retry: Retry = Retry {},
+  limit: Limit? = none,
+  children: List<Size> = [],
+}
 
 pub type Kind = action(Action) | group(Group)
 
@@ -49,6 +59,10 @@ pub fn Workflow.step(self, node: Size, side: Side) -> read Step {
   if side == :forward { return action.forward }
   :step(undo) = action.undo else panic("only an undo step that was written is run")
   undo
+}
+
+pub fn Workflow.limit(self, node: Size) -> Limit? {
+  if @nodes[node].kind is :group(group) { group.limit } else { none }
 }
 
 pub fn Workflow.name(self, node: Size) -> Str {
