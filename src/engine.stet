@@ -12,6 +12,7 @@ pub type Ending = completed | rolled_back | stuck
 pub data Rehearsal {
   ledger: Ledger,
   ending: Ending,
+  unwound: Set<Size>,     // the nodes that a rollback went through, whether or not it undid them
   unreached: List<Text>,  // the steps in the script that were never attempted
 }
 
@@ -67,7 +68,12 @@ pub fn rehearse(flow: Workflow, take script: Script) -> Rehearsal {
     :idle => panic("a workflow that fails is always rolled back")
   }
 
-  Rehearsal { ending, unreached: engine.script.unreached(), ledger: engine.ledger }
+  var unwound = Set<Size>()
+  for node, progress in engine.progress {
+    if progress.phase == :unwound { unwound.add(node) }
+  }
+
+  Rehearsal { ending, unwound, unreached: engine.script.unreached(), ledger: engine.ledger }
 }
 
 fn Engine.side(self, node: Size) -> Side {
@@ -115,7 +121,11 @@ fn Engine.end(edit self, node: Size, phase: Phase) {
 // Actions
 
 fn Engine.try_action(edit self, node: Size) {
-  if not @start_attempt(node) { panic("an action is only tried again after it has failed") }
+  if @start_attempt(node) { return }
+
+  // An outer retry has resumed an optional group, in which this step went unanswered.
+  @fail_upward(node, @flow.name(node))
+  @give_up(node)
 }
 
 fn Engine.try_undo(edit self, node: Size) {
@@ -198,7 +208,7 @@ fn Engine.advance(edit self, node: Size) {
     visited = @progress[node].children_visited
     child = children[if side == :forward { visited } else { children.size - 1 - visited }]
     @progress[node].children_visited += 1
-    if side == :forward and @is_over(child) { continue }  // An earlier attempt finished it.
+    if @is_over(child, side) { continue }
 
     @progress[node].children_busy += 1
     @begin(child, side)
@@ -207,7 +217,7 @@ fn Engine.advance(edit self, node: Size) {
   if @progress[node].children_busy > 0 { return }
   if side == :undo {
     @end(node, :unwound)
-  } else if not @progress[node].has_failed and children.all(child => @is_over(child)) {
+  } else if not @progress[node].has_failed and children.all(child => @is_over(child, side)) {
     @end(node, :finished)
   } else {
     @retry_or_give_up(node)
@@ -220,7 +230,12 @@ fn Engine.may_begin_child(self, node: Size) -> Bool {
   has_room and not progress.has_failed and not progress.is_stopped
 }
 
-fn Engine.is_over(self, node: Size) -> Bool { @progress[node].phase is :finished | :unwound }
+// A resumed group skips what an earlier attempt finished. An optional group that has been rolled
+// back is never run or rolled back again.
+fn Engine.is_over(self, node: Size, side: Side) -> Bool {
+  phase = @progress[node].phase
+  phase == :unwound or (phase == :finished and side == :forward)
+}
 
 // Failures
 
@@ -235,7 +250,7 @@ fn Engine.fail_upward(edit self, node: Size, doubtful_step: Text?) {
 
   if not @progress[node].has_failed { @stop_children(node) }
   @progress[node].has_failed = true
-  if @may_retry(node) or @side(node) == :undo { return }
+  if @may_retry(node) or @side(node) == :undo or @flow.rolls_itself_back(node) { return }
   if @flow.nodes[node].parent is some(parent) { @fail_upward(parent, doubtful_step) }
 }
 
@@ -282,11 +297,20 @@ fn Engine.of_undo(self, node: Size) -> Str {
   if @side(node) == :undo { " its undo" } else { "" }
 }
 
-// Ends a node that won't finish. The workflow itself is rolled back.
+// Ends a node that won't finish, or starts its rollback. One that was stopped is left as it is,
+// since the group that stopped it may yet resume it.
 fn Engine.give_up(edit self, node: Size) {
   if @side(node) == :undo { return @end(node, :unwound) }
-  if node != root { return @end(node, :idle) }
-  @remark(node, "failed, so it's rolled back")
+  if @progress[node].is_stopped or not @flow.rolls_itself_back(node) { return @end(node, :idle) }
+
+  @remark(
+    node,
+    if node == root {
+      "failed, so it's rolled back"
+    } else {
+      "failed, but is optional, so it alone is rolled back"
+    },
+  )
   @begin(node, :undo)
 }
 

@@ -195,3 +195,31 @@ test "a limit doesn't apply to the rollback" {
   expect moves(chain, "b: fail  A: ok after 1h", "limit 10s")
     .ends_with("1h6s A succeeded: rolled_back")
 }
+
+const extras = `do a undo A  scope o optional { do b undo B  do c undo C }  do d undo D`
+
+test "an optional group that fails is rolled back alone, before the workflow carries on" {
+  expect starts(extras, "c: fail") == "0s a, 1s b, 2s c, 3s B, 4s d: completed"
+  expect starts(extras, "c: fail  B: fail") == "0s a, 1s b, 2s c, 3s B, 4s d: completed"
+}
+
+test "an optional group that succeeded is undone with the rest" {
+  expect starts(extras, "d: fail") == "0s a, 1s b, 2s c, 3s d, 4s C, 5s B, 6s A: rolled_back"
+}
+
+test "an optional group that was rolled back isn't run or undone again" {
+  expect starts(extras, "c: fail, ok  d: fail", "retry 1")
+    == "0s a, 1s b, 2s c, 3s B, 4s d, 5s d, 6s A: rolled_back"
+  expect starts(extras, "c: fail  B: fail, ok  d: fail")
+    == "0s a, 1s b, 2s c, 3s B, 4s d: rolled_back"
+}
+
+test "an outer limit lets an optional group's rollback finish" {
+  expect starts(extras, "c: fail  B: ok after 1m", "limit 10s")
+    == "0s a, 1s b, 2s c, 3s B, 1m3s A: rolled_back"
+}
+
+test "a resumed optional group doesn't repeat a step that timed out" {
+  body = `parallel p { do x undo X  scope o optional { do b timeout 5s undo B } }`
+  expect starts(body, "x: fail, ok  b: hang, ok", "retry 1") == "0s x, 0s b, 5s x: completed"
+}

@@ -4,6 +4,7 @@ import ./ledger { Entry, Ledger }
 
 pub type Verdict =
   | completed
+  | completed_with_undo_trouble  // An optional group failed, and wasn't cleanly rolled back.
   | rolled_back_cleanly
   | rolled_back_after_undo_failures
   | not_fully_rolled_back
@@ -24,9 +25,9 @@ spec fn has_nothing_left(record: Ledger) -> Bool {
 // Returns the actions that should have been undone and weren't. They're latest first, which is a
 // safe order to undo them in.
 pub fn left_behind(rehearsal: Rehearsal) -> List<Size> {
-  // Unless the workflow completed, each attempt at an action has failed, was undone or is listed.
+  // Unless it's meant to stay, each attempt at an action has failed, was undone or is listed.
   claim every at, entry in rehearsal.ledger.entries {
-    rehearsal.ending == :completed
+    (rehearsal.ending == :completed and not rehearsal.unwound.has(entry.node))
       or ledger.leaves_nothing(
         rehearsal.ledger.roles, rehearsal.ledger.entries, at, rehearsal.ledger.entries.size,
       )
@@ -46,23 +47,27 @@ pub fn left_behind(rehearsal: Rehearsal) -> List<Size> {
 }
 
 fn is_left_behind(rehearsal: Rehearsal, node: Size) -> Bool {
-  rehearsal.ending != :completed and rehearsal.ledger.is_in_effect(node)
+  is_unwanted = rehearsal.ending != :completed or rehearsal.unwound.has(node)
+  is_unwanted and rehearsal.ledger.is_in_effect(node)
 }
 
 pub fn verdict(rehearsal: Rehearsal) -> Verdict {
-  // After any attempt at an undo step has failed, the rollback is never called clean.
-  claim if has_undo_failure(rehearsal.ledger.entries) { result != :rolled_back_cleanly }
+  // After any attempt at an undo step has failed, the result is never a clean one.
+  claim if has_undo_failure(rehearsal.ledger.entries) {
+    result is not :rolled_back_cleanly | :completed
+  }
 
-  // Nor is it said to have undone everything if an action is, or may be, still in effect.
+  // A rollback is never said to have undone everything if an action is, or may be, still in effect.
   claim if result is :rolled_back_cleanly | :rolled_back_after_undo_failures {
     rehearsal.ending == :rolled_back and has_nothing_left(rehearsal.ledger)
   }
 
   is_anything_left = not left_behind(rehearsal).is_empty()
   has_undo_failed =
-    rehearsal.ledger.entries.any(entry => { entry.event is :step(:undo, :failed | :unanswered) })
+    rehearsal.ledger.entries.any(entry => entry.event is :step(:undo, :failed | :unanswered))
 
   match rehearsal.ending {
+    :completed if is_anything_left or has_undo_failed => :completed_with_undo_trouble
     :completed => :completed
     :rolled_back if is_anything_left => :not_fully_rolled_back
     :rolled_back if has_undo_failed => :rolled_back_after_undo_failures

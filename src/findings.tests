@@ -25,3 +25,10 @@ expect judged("do a undo A retry 1  do b undo B", "b: fail  A: fail, ok")
 
 expect judged("do a undo A  do b timeout 5s undo B", "b: hang") == "not_fully_rolled_back b a"
 expect judged("do a undo A  do b timeout 5s undo nothing", "b: hang") == "rolled_back_cleanly"
+
+const extras = `do a undo A  scope o optional { do b undo B retry 1  do c undo C }  do d undo D`
+
+expect judged(extras, "c: fail") == "completed"
+expect judged(extras, "c: fail  B: fail") == "completed_with_undo_trouble b"
+expect judged(extras, "c: fail  B: fail, ok") == "completed_with_undo_trouble"
+expect judged(extras, "c: fail  B: fail  d: fail") == "not_fully_rolled_back b a"

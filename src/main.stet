@@ -26,6 +26,7 @@ data Trouble { message: Text }
 
 table exit_code(verdict: Verdict) -> u8 {
   :completed                       => 0
+  :completed_with_undo_trouble     => 3
   :rolled_back_cleanly             => 1
   :rolled_back_after_undo_failures => 3
   :not_fully_rolled_back           => 3

@@ -98,3 +98,11 @@ test "a rollback isn't clean if an undo step needed a retry" with scenarios {
     )
   })
 }
+
+test "a workflow that completes says which optional groups it went without" with scenarios {
+  with_tool(() => {
+    write_file("w", `workflow w { scope o optional { do a undo un-a  do b undo un-b } }`)
+    expect_report("b: fail", 0, "Completed without\n  o\n\nResult: w completed.")
+    expect_report("b: fail  un-a: fail", 3, "but an optional part was NOT cleanly rolled back.")
+  })
+}

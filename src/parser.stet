@@ -34,6 +34,9 @@ fn Parser.group(edit self, order: Order, parent: Size?, depth: Int) {
   }
 
   var group = @heading(order)
+  if parent is none and group.is_optional {
+    fail @input.error_at(mark, "the workflow itself can't be optional")
+  }
 
   // The group takes its place before its children do, and is filled in after them.
   node = @nodes.size
@@ -54,14 +57,16 @@ fn Parser.group(edit self, order: Order, parent: Size?, depth: Int) {
 fn Parser.heading(edit self, order: Order) -> Group {
   var group = Group { name: @new_name(), order }, given = Set<Text>()
   while not @input.eat_symbol("\{") {
-    if @input.eat_setting("retry", edit given) {
+    if @input.eat_setting("optional", edit given) {
+      group.is_optional = true
+    } else if @input.eat_setting("retry", edit given) {
       group.retry = @retry()
     } else if @input.eat_setting("limit", edit given) {
       within = @input.span()
       grace = if @input.eat_keyword("grace") { @input.span() } else { 0 }
       group.limit = Limit { within, grace }
     } else {
-      fail @input.expected("`retry`, `limit` or `\{`")
+      fail @input.expected("`optional`, `retry`, `limit` or `\{`")
     }
   }
 

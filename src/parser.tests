@@ -45,3 +45,6 @@ expect problem(`workflow w { do a retry -1 undo b }`)
 
 expect problem(`workflow w { do a retry 1 wait 1s backoff 0 undo b }`)
   == "1:43 expected a whole number, 1 or more, but found `0`"
+
+expect problem(`workflow w optional { do a undo b }`)
+  == "1:10 the workflow itself can't be optional"

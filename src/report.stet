@@ -8,6 +8,7 @@ import ./workflow { Workflow }
 
 table summary(verdict: Verdict) -> Str {
   :completed                       => "completed"
+  :completed_with_undo_trouble     => "completed, but an optional part was NOT cleanly rolled back"
   :rolled_back_cleanly             => "failed, and was cleanly rolled back"
   :rolled_back_after_undo_failures => "failed, and was rolled back with errors"
   :not_fully_rolled_back           => "failed, and was NOT fully rolled back"
@@ -35,11 +36,22 @@ pub fn text(flow: Workflow, rehearsal: Rehearsal) -> Text {
   report += section("Undo steps taken", timeline(flow, undo_steps))
   report += section("Left behind", leftovers(flow, record, left))
   report += section("Needs attention", concerns(flow, record, left))
+  dropped = dropped_groups(flow, rehearsal)
+  if not dropped.is_empty() { report += section("Completed without", dropped.join("\n")) }
   if not rehearsal.unreached.is_empty() {
     report += section("In the script, but never reached", rehearsal.unreached.join("\n"))
   }
 
   report + "Result: {flow.name(workflow.root)} {summary(findings.verdict(rehearsal))}.\n"
+}
+
+// Returns the outermost groups that a completed workflow rolled back along the way.
+fn dropped_groups(flow: Workflow, rehearsal: Rehearsal) -> List<Text> {
+  if rehearsal.ending != :completed { return [] }
+  rehearsal.unwound.filter_map(node => {
+    parent = try flow.nodes[node].parent
+    if rehearsal.unwound.has(parent) { none } else { flow.name(node) }
+  })
 }
 
 fn section(title: Str, body: Str) -> Text {

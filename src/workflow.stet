@@ -30,6 +30,7 @@ pub data Limit { within: Millis, grace: Millis }
 pub data Group {
   name: Text,
   order: Order,
+  is_optional: Bool = false,  // If it fails, it alone is rolled back and the workflow carries on.
   retry: Retry = Retry {},
   limit: Limit? = none,
   children: List<Size> = [],
@@ -63,6 +64,11 @@ pub fn Workflow.step(self, node: Size, side: Side) -> read Step {
 
 pub fn Workflow.limit(self, node: Size) -> Limit? {
   if @nodes[node].kind is :group(group) { group.limit } else { none }
+}
+
+// Whether a failure of this node is dealt with by rolling it back, and so goes no further.
+pub fn Workflow.rolls_itself_back(self, node: Size) -> Bool {
+  node == root or (@nodes[node].kind is :group(group) and group.is_optional)
 }
 
 pub fn Workflow.name(self, node: Size) -> Str {
