@@ -1,0 +1,152 @@
+// Random workflows and scripts. They have types of their own, and reach the program only as text,
+// so the tests that use them share nothing with the code that they check.
+import random { Rng }
+import ./engine
+import ./parser
+import ./report
+import ./script
+import ./spans
+
+const minute = 60_000
+
+pub data Retries { count: Int, wait: Int, backoff: Int }
+pub data Cue { word: Text, after: Int }  // The word is ok, fail or hang.
+pub data Call { name: Text, timeout: Int?, retries: Retries, cues: List<Cue> }
+
+// An action has a `forward` call, and a group has `children`. Its name is n and its position.
+pub data Part {
+  path: List<Size>,  // from the workflow down to this part
+  forward: Call? = none,
+  undo: Call? = none,
+  is_manual: Bool = false,
+  children: List<Size> = [],
+  is_parallel: Bool = false,
+  is_optional: Bool = false,
+  retries: Retries = Retries { count: 0, wait: 0, backoff: 1 },
+  limit: Int? = none,
+  grace: Int = 0,
+}
+
+pub data Sample { parts: List<Part> = [], workflow: Text = "", script: Text = "" }
+
+// A line of the printed timeline.
+pub data Line { at: Int, name: Text, what: Text }
+
+// A `plain` sample has no parallel groups, and none of its limits falls at the same moment as
+// anything else. A `tangled` one has both.
+pub type Style = plain | tangled
+
+pub fn Sample.new(seed: Int, style: Style) -> Sample {
+  var sample = Sample {}, rng = random.new(seed)
+  sample.add_group(edit rng, style, [])
+  sample
+}
+
+pub fn Part.needs_undo(self) -> Bool { @undo is not none or @is_manual }
+pub fn Call.cue(self, attempt: Int) -> Cue { @cues[min(attempt, @cues.size - 1)] }
+
+fn Sample.add_group(edit self, edit rng: Rng, style: Style, above: [Size]) {
+  id = @parts.size
+  var part = Part {
+    path: above + [id],
+    is_parallel: id > 0 and style == :tangled and rng.chance(0.5),
+  }
+
+  part.is_optional = id > 0 and rng.chance(0.3)
+  @workflow.add(if id == 0 { "workflow" } else if part.is_parallel { "parallel" } else { "scope" })
+  @workflow.add(" n{id}{if part.is_optional { " optional" } else { "" }}")
+  part.retries = @add_retries(edit rng)
+  if rng.chance(0.25) {
+    limit = rng.below(20) * minute + if style == :plain { 1 + rng.below(minute - 1) } else { 0 }
+    part.limit = limit
+    part.grace = rng.below(4) * minute
+    @workflow.add(" limit {limit}ms grace {part.grace}ms")
+  }
+
+  @workflow.add(" \{\n")
+  @parts.push(part)
+  for _ in 0..=rng.below(4) {
+    child = @parts.size
+    @parts[id].children.push(child)
+    if above.size < 3 and rng.chance(0.4) {
+      @add_group(edit rng, style, part.path)
+    } else {
+      @add_action(edit rng, part.path)
+    }
+  }
+
+  @workflow.add("}\n")
+}
+
+fn Sample.add_action(edit self, edit rng: Rng, above: [Size]) {
+  id = @parts.size
+  @workflow.add("do ")
+  var part = Part { path: above + [id], forward: @add_call(edit rng, "n{id}") }
+  @workflow.add(" undo ")
+  match rng.below(20) {
+    0 => {
+      part.is_manual = true
+      @workflow.add("manually")
+    }
+    1..=3 => @workflow.add("nothing")
+    else => part.undo = @add_call(edit rng, "u{id}")
+  }
+
+  @workflow.add("\n")
+  @parts.push(part)
+}
+
+fn Sample.add_call(edit self, edit rng: Rng, name: Str) -> Call {
+  @workflow.add(name)
+  timeout: Int? = if rng.chance(0.2) { (2 + rng.below(3)) * minute } else { none }
+  if timeout is some(span) { @workflow.add(" timeout {span}ms") }
+
+  var cues = List<Cue>()
+  for _ in 0..=rng.below(3) {
+    word: Text = match rng.below(50) {
+      0 => "hang"
+      1..=10 => "fail"
+      else => "ok"
+    }
+
+    cues.push(Cue { word, after: rng.below(4) * minute })
+  }
+
+  written =
+    cues.map(cue => if cue.word == "hang" { cue.word } else { "{cue.word} after {cue.after}ms" })
+  @script.add("{name}: {written.join(", ")}\n")
+  Call { name, timeout, retries: @add_retries(edit rng), cues }
+}
+
+fn Sample.add_retries(edit self, edit rng: Rng) -> Retries {
+  if rng.chance(0.6) { return Retries { count: 0, wait: 0, backoff: 1 } }
+  retries = Retries {
+    count: 1 + rng.below(2),
+    wait: rng.below(3) * minute,
+    backoff: 1 + rng.below(2),
+  }
+
+  @workflow.add(" retry {retries.count} wait {retries.wait}ms backoff {retries.backoff}")
+  retries
+}
+
+// Returns what the program prints for this sample.
+pub fn Sample.report(self) -> Text {
+  flow = parser.parse(@workflow)
+  report.text(flow, engine.rehearse(flow, script.parse(@script, flow)))
+}
+
+// Returns the lines under one of a report's titles, each as a list of words.
+pub fn section(printed: Str, title: Str) -> List<List<Text>> {
+  body = printed.cut_text("{title}\n").1 else panic("the report has no {title}")
+  lines = body.cut_text("\n\n").0.lines().filter(line => line != "  nothing")
+  lines.map(line => line.words().map(word => "{word}"))
+}
+
+pub fn timeline(printed: Str) -> List<Line> {
+  section(printed, "Timeline").map(words => Line {
+    at: spans.parse(words[0]) else panic("a line starts with its time"),
+    name: words[1],
+    what: words[2..].join(" "),
+  })
+}
