@@ -1,0 +1,2 @@
+# Nobody knows whether the card was charged.
+charge_card: hang

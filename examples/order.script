@@ -1,0 +1,3 @@
+charge_card: fail "gateway busy", ok
+book_courier: fail "no van"
+refund_card: fail "card expired"

@@ -1,0 +1,50 @@
+#!/bin/sh
+# Runs the built program, $PROGRAM, on the examples and on large input. It starts in an empty folder.
+set -eu
+examples=$(dirname "$0")/../examples
+
+# Rehearses a workflow against a script, and checks the exit code and the report's last line.
+expect_result() {
+  code=0
+  "$PROGRAM" "$1" "$2" > out || code=$?
+  if [ "$code" != "$3" ] || [ "$(tail -n 1 out)" != "Result: $4." ]; then
+    echo "$1 with $2: expected $3 and '$4', but got $code and '$(tail -n 1 out)'"
+    exit 1
+  fi
+}
+
+clean='failed, and was cleanly rolled back'
+unclean='failed, and was NOT fully rolled back'
+onboarding=$examples/onboarding.flow
+
+expect_result "$examples/order.flow" "$examples/order.script" 3 "order $unclean"
+expect_result "$onboarding" "$examples/flaky.script" 0 "onboarding completed"
+expect_result "$onboarding" "$examples/slow-deploy.script" 1 "onboarding $clean"
+expect_result "$onboarding" "$examples/refund-fails.script" 3 "onboarding $unclean"
+expect_result "$onboarding" "$examples/no-answer.script" 3 "onboarding $unclean"
+
+echo 'last: fail' > last-fails
+
+# 20,000 actions, one after another and then side by side, are all undone.
+for group in scope parallel; do
+  {
+    echo "workflow w { $group g {"
+    seq 20000 | sed 's/.*/do a& undo u&/'
+    echo '} do last undo nothing }'
+  } > wide
+  expect_result wide last-fails 1 "w $clean"
+  [ "$(grep -c ' started to undo ' out)" = 20000 ]
+done
+
+# The deepest nesting that's allowed fits on the stack.
+{
+  echo 'workflow w {'
+  seq 1000 | sed 's/.*/do a& undo u& scope s& limit 1d {/'
+  echo 'do last undo nothing }'
+  seq 1000 | sed 's/.*/}/'
+} > deep
+expect_result deep last-fails 1 "w $clean"
+
+echo 'workflow w { do last retry 100000 wait 1h undo nothing }' > stubborn
+expect_result stubborn last-fails 1 "w $clean"
+[ "$(grep -c ' FAILED' out)" = 100001 ]
