@@ -282,6 +282,11 @@ fn Engine.may_retry(self, node: Size) -> Bool {
   progress.attempts <= @retry(node).count and not progress.is_stopped and not progress.is_final
 }
 
+fn Engine.was_denied_a_retry(self, node: Size) -> Bool {
+  progress = @progress[node]
+  progress.has_failed and not progress.is_final and progress.attempts <= @retry(node).count
+}
+
 fn Engine.retry_or_give_up(edit self, node: Size) {
   if not @may_retry(node) { return @give_up(node) }
 
@@ -301,6 +306,7 @@ fn Engine.of_undo(self, node: Size) -> Str {
 // since the group that stopped it may yet resume it.
 fn Engine.give_up(edit self, node: Size) {
   if @side(node) == :undo { return @end(node, :unwound) }
+  if @was_denied_a_retry(node) { @remark(node, "not retried: a group around it has failed") }
   if @progress[node].is_stopped or not @flow.rolls_itself_back(node) { return @end(node, :idle) }
 
   @remark(

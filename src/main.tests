@@ -106,3 +106,11 @@ test "a workflow that completes says which optional groups it went without" with
     expect_report("b: fail  un-a: fail", 3, "but an optional part was NOT cleanly rolled back.")
   })
 }
+
+test "the timeline says why a step with retries left wasn't retried" with scenarios {
+  with_tool(() => {
+    write_file("w", `workflow w limit 1m { do a timeout 5s retry 1 wait 1h undo un-a }`)
+    expect_report("a: fail", 1, "1m  a  not retried: a group around it has failed")
+    expect_report("a: hang", 3, "5s  a  not retried: a may have succeeded")
+  })
+}
