@@ -22,3 +22,28 @@ SPEC.md is a brief. Where it can be read two ways, the program takes the more ca
 5. If an undo step fails, the workflow is never reported as cleanly rolled back.
 6. Whatever a rollback leaves behind is listed for a person.
 7. A rollback undoes everything that these rules let it.
+
+An action that says `undo nothing` is never in effect, so it holds nothing back and isn't listed,
+even if it timed out.
+
+## Other rules
+- Every action has to say how it's undone, and a group can't be empty.
+- Steps, undo steps and groups all have different names. A name starts with an ASCII letter, goes on
+  with letters, digits, `_`, `-` or `.`, and isn't a keyword.
+- Groups nest at most 1,000 deep, which keeps the program within its stack.
+- A script that names a step the workflow doesn't have, or names one twice, is refused. Steps that
+  it names but that never ran are listed in the report.
+- A script's answers are used up across all of a step's attempts, including those after a group
+  resumes.
+- At one moment, answers come first, then limits, and then new starts. So an answer at the very
+  moment of a timeout or a limit counts. Other ties go in the order that the workflow is written.
+- A step that succeeds during a grace has completed, but its group has still failed.
+- An answer that would come after a timeout or a grace is never seen.
+- Limits don't apply to undo steps. Only their own timeouts do.
+- A timed-out step rules out the retries of the groups around it, up to the nearest optional one.
+- The workflow carries on after an optional group's rollback even if that wasn't clean, and then
+  exits with 3. Such a group is never run or rolled back again.
+- An optional group that's stopped by a failure outside it doesn't roll itself back. It's resumed or
+  undone with the group around it.
+- A stuck workflow lists everything that's in effect as left behind.
+- A rehearsal that would outlast the clock, about 292 million years, is refused with exit code 2.

@@ -1,4 +1,132 @@
 # rehearse
 
-Runs a workflow on a pretend clock against a script of successes and failures, and shows what gets
-undone and what is left behind.
+Runs a workflow on a pretend clock against a script of successes and failures. It prints a timeline,
+the undo steps taken, what's left behind and what needs a person's attention. Nothing is really run.
+
+    stet build
+    tmp/main examples/order.flow examples/order.script
+    echo 'deploy_site: fail' | tmp/main examples/onboarding.flow -
+
+With no script, every step succeeds. The exit code is 0 if the workflow completed, 1 if it was
+cleanly rolled back, 2 if it couldn't be rehearsed, and 3 if it needs a person's attention.
+
+The first of those rehearsals runs this workflow:
+
+    workflow order {
+      do reserve_stock undo release_stock
+      parallel prepare {
+        do charge_card takes 3s retry 2 wait 5s
+          undo refund_card
+        do print_label undo void_label
+      }
+      do book_courier timeout 30s undo cancel_courier
+    }
+
+against this script:
+
+    charge_card: fail "gateway busy", ok
+    book_courier: fail "no van"
+    refund_card: fail "card expired"
+
+and prints:
+
+    Timeline
+       0s  reserve_stock  started
+       1s  reserve_stock  succeeded
+       1s  charge_card    started
+       1s  print_label    started
+       2s  print_label    succeeded
+       4s  charge_card    FAILED (gateway busy)
+       4s  charge_card    waiting 5s to retry
+       9s  charge_card    started (attempt 2)
+      12s  charge_card    succeeded
+      12s  book_courier   started
+      13s  book_courier   FAILED (no van)
+      13s  order          failed, so it's rolled back
+      13s  refund_card    started to undo charge_card
+      13s  void_label     started to undo print_label
+      14s  refund_card    FAILED to undo charge_card (card expired)
+      14s  void_label     undid print_label
+      14s  reserve_stock  not undone: charge_card has to be dealt with first
+
+    Undo steps taken
+      14s  refund_card  FAILED to undo charge_card (card expired)
+      14s  void_label   undid print_label
+
+    Left behind
+      charge_card    still in effect, since its undo failed
+      reserve_stock  still in effect, held back by charge_card
+
+    Needs attention
+      refund_card failed. Undo charge_card by hand.
+      Work through what's left behind in the order listed.
+
+    Result: order failed, and was NOT fully rolled back.
+
+## Workflows
+A file holds one `workflow NAME { … }`. Inside it, and nested as you like, go:
+
+| Write | For |
+|-|-|
+| `do NAME undo NAME` | an action: a step, and the step that undoes it |
+| `do NAME undo nothing` | an action with no effect to undo, such as a check |
+| `do NAME undo manually` | an action that only a person can undo |
+| `scope NAME { … }` | a group whose parts run one after another |
+| `parallel NAME { … }` | a group whose parts run side by side, as branches |
+
+Settings go after the name of a step, an undo step, a group or the workflow:
+
+| Setting | On | Means |
+|-|-|-|
+| `takes 3s` | a step | How long it takes, unless the script says. The default is 1s. |
+| `timeout 20s` | a step | How long each attempt is waited for. |
+| `retry 2 wait 5s backoff 3` | a step or a group | Up to 2 more attempts after a failure, the first after 5s and the next after 15s. `wait` and `backoff` can be left out. A group resumes: what has succeeded stays, and the rest gets its retries and limits afresh. |
+| `limit 5m grace 30s` | a group | It fails unless it's done in 5m, counting all its attempts. Steps that are running then get 30s more to answer, or with no `grace`, none. |
+| `optional` | a group inside the workflow | If it fails, it alone is rolled back, and the workflow carries on. |
+
+Times are whole numbers of `ms`, `s`, `m`, `h` and `d`, as in `1h30m`. `#` starts a comment.
+
+**When something fails** for good, nothing new starts in the workflow, or in the nearest optional
+group. Steps that are running are waited for. Then the completed actions are undone, latest first,
+and branches side by side. An action that can't be undone holds back the actions that it followed
+from, but not the branches beside it.
+
+**A step that runs out of time** may or may not have happened. So it's never retried or undone, and
+is left for a person, along with what it holds back. A `grace` gives a slow step the chance to
+finish and be undone cleanly. If a step never answers and nothing times it out, the workflow is stuck.
+
+## Scripts
+Each line names a step or an undo step, and gives the answers to its attempts in order. The last
+answer repeats, and a step that isn't named succeeds.
+
+    charge_card: fail "gateway busy" after 2s times 2, ok
+    deploy_site: ok after 3m
+    refund_card: hang
+
+An answer is `ok`, `fail` with an optional reason, or `hang`, which never comes. A step that fails
+is taken to have had no effect. examples/ has four scripts for onboarding.flow.
+
+## What's proved
+A step starts only if a ledger (src/ledger.stet) accepts it, and the report is made from that ledger.
+For every ledger, it's proved that:
+
+- Only an action that completed is undone.
+- A step or an undo step that succeeded or timed out is never attempted again, and a retry only
+  follows a failure. So no action is undone twice.
+- When an undo starts, each action that followed from that one has failed, been undone, not started
+  or has nothing to undo.
+- If any attempt at an undo step failed or timed out, the verdict is neither "cleanly rolled back"
+  nor a plain "completed". It isn't "cleanly rolled back" if any action may still be in effect.
+- Unless the workflow completed, every action that may still be in effect is in the list of what's
+  left behind. If it completed, so is every such action that a rollback went through.
+
+## What's only tested
+- Reading workflows and scripts, and working out which actions follow from which, and which have
+  something to undo.
+- That steps do start when they should, and that a rollback goes through all of its group and undoes
+  everything it safely can. That includes retries, time limits and optional groups.
+- The words of the report, and the exit code.
+
+Besides examples, the tests check every rule in NOTES.md against the printed reports of a thousand
+random workflows, and compare when each step starts with a plain model's times for two thousand
+that have no parallel groups.
