@@ -22,6 +22,12 @@ spec fn has_nothing_left(record: Ledger) -> Bool {
   }
 }
 
+// Whether the action isn't meant to stay, and yet is or may be in effect.
+pub spec fn is_leftover(rehearsal: Rehearsal, node: Size) -> Bool {
+  (rehearsal.ending != :completed or rehearsal.unwound.has(node))
+    and ledger.has_effect(rehearsal.ledger.roles, rehearsal.ledger.entries, node)
+}
+
 // Returns the actions that should have been undone and weren't. They're latest first, which is a
 // safe order to undo them in.
 pub fn left_behind(rehearsal: Rehearsal) -> List<Size> {
@@ -34,10 +40,23 @@ pub fn left_behind(rehearsal: Rehearsal) -> List<Size> {
       or result.has(entry.node)
   }
 
+  // Nothing else is listed, so nobody is asked to undo what never ran, failed or was undone.
+  claim every node in result { is_leftover(rehearsal, node) }
+
+  // Each is listed once, and before any that was written above it.
+  claim every at, node in result {
+    every above in result[at + 1..] { above < node }
+  }
+
   var left = List<Size>()
   for node in reverse 0..rehearsal.ledger.roles.size {
     invariant every later in node..rehearsal.ledger.roles.size {
       if is_left_behind(rehearsal, later) { left.has(later) }
+    }
+
+    invariant every listed in left { listed >= node and is_leftover(rehearsal, listed) }
+    invariant every at, listed in left {
+      every above in left[at + 1..] { above < listed }
     }
 
     if is_left_behind(rehearsal, node) { left.push(node) }

@@ -88,6 +88,13 @@ pub spec fn leaves_nothing(roles: [Role], entries: [Entry], at: Int, to: Int) ->
     or happened(entries, 0, to, entry.node, :undo, :succeeded)
 }
 
+// Whether some attempt at an action that needs undoing has neither failed nor been undone.
+pub spec fn has_effect(roles: [Role], entries: [Entry], node: Int) -> Bool {
+  any at, entry in entries {
+    entry.node == node and not leaves_nothing(roles, entries, at, entries.size)
+  }
+}
+
 pub fn Ledger.new(take roles: List<Role>) -> Ledger {
   Ledger { latest: List.filled(roles.size, Latest {}), roles, entries: [] }
 }
@@ -101,6 +108,8 @@ pub fn Ledger.latest_move(self, node: Size, side: Side) -> Move? {
 
 // Whether the action has, or may have, an effect that hasn't been undone.
 pub fn Ledger.is_in_effect(self, node: Size) -> Bool {
+  claim result == has_effect(@roles, @entries, node)
+
   latest = @latest[node]
   @roles[node].needs_undo
     and latest.forward is not none

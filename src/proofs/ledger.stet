@@ -5,6 +5,13 @@ spec fn latest_of(latest: [Latest], node: Int, side: Side) -> Move? {
   if side == :forward { both.forward } else { both.undo }
 }
 
+spec fn has_unfailed_attempt(entries: [Entry], node: Int) -> Bool {
+  any at, entry in entries {
+    says(entry, node, :forward, :started)
+      and not happened(entries, at, entries.size, node, :forward, :failed)
+  }
+}
+
 // Ties each step's latest move to the entries, so that the rules needn't search them.
 spec fn is_summary(latest: [Latest], entries: [Entry]) -> Bool {
   (every at, entry in entries {
@@ -25,5 +32,8 @@ spec fn is_summary(latest: [Latest], entries: [Entry]) -> Bool {
           happened(entries, 0, entries.size, node, :undo, :succeeded)
         })
         and (if both.undo is not none { both.forward == :succeeded })
+        and (if both.forward is not none and both.forward != :failed {
+          has_unfailed_attempt(entries, node)
+        })
     }
 }
