@@ -28,6 +28,12 @@ pub spec fn is_leftover(rehearsal: Rehearsal, node: Size) -> Bool {
     and ledger.has_effect(rehearsal.ledger.roles, rehearsal.ledger.entries, node)
 }
 
+// Whether no undo step failed or went unanswered, and nothing was left behind.
+pub spec fn is_tidy(rehearsal: Rehearsal) -> Bool {
+  not has_undo_failure(rehearsal.ledger.entries)
+    and every node in 0..rehearsal.ledger.roles.size { not is_leftover(rehearsal, node) }
+}
+
 // Returns the actions that should have been undone and weren't. They're latest first, which is a
 // safe order to undo them in.
 pub fn left_behind(rehearsal: Rehearsal) -> List<Size> {
@@ -80,6 +86,16 @@ pub fn verdict(rehearsal: Rehearsal) -> Verdict {
   claim if result is :rolled_back_cleanly | :rolled_back_after_undo_failures {
     rehearsal.ending == :rolled_back and has_nothing_left(rehearsal.ledger)
   }
+
+  // The verdict says how the workflow ended.
+  claim (result is :completed | :completed_with_undo_trouble) == (rehearsal.ending == :completed)
+  claim (result == :stuck) == (rehearsal.ending == :stuck)
+
+  // It's a clean one whenever it can be, and says that a rollback fell short only if it did.
+  claim (result is :completed | :rolled_back_cleanly)
+    == (rehearsal.ending != :stuck and is_tidy(rehearsal))
+  claim (result == :not_fully_rolled_back)
+    == (rehearsal.ending == :rolled_back and not has_nothing_left(rehearsal.ledger))
 
   is_anything_left = not left_behind(rehearsal).is_empty()
   has_undo_failed =

@@ -60,7 +60,25 @@ fn run(options: Options) -> Verdict {
   findings.verdict(rehearsal)
 }
 
+// What an exit code tells a calling script about the rehearsal.
+spec fn is_told_by(rehearsal: engine.Rehearsal, code: u8) -> Bool {
+  is_tidy = findings.is_tidy(rehearsal)
+  match code {
+    0 => rehearsal.ending == :completed and is_tidy
+    1 => rehearsal.ending == :rolled_back and is_tidy
+    3 => rehearsal.ending == :stuck or not is_tidy
+    else => false
+  }
+}
+
 fn main() -> u8 {
+  // Unless the command line or the run fails, the exit code tells the truth about the rehearsal.
+  claim engine.rehearse.calls.size <= 1
+  claim cli.read<Options> failed _
+    or run failed _
+    or any engine.rehearse returned rehearsal { is_told_by(rehearsal, result) }
+  claim if run failed _ { result == 2 }
+
   options = cli.read<Options>("rehearse") catch e { return cli.report(e) }
   verdict = run(options) catch trouble {
     return io.report(2, "rehearse: {system.unquoted_line(trouble.message)}")
