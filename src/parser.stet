@@ -1,18 +1,18 @@
 // Reads a workflow's text. README.md describes the language.
 import ./reader { Reader }
-import ./workflow { Action, Group, Limit, Node, Order, Retry, Step, Undo, Workflow }
+import ./workflow { Action, Group, Limit, Order, Retry, Step, Undo, Workflow }
 
 // The parser and the engine recurse once for each level, so this keeps them within the stack.
 const max_nesting = 1000
 
-type Parser { input: Reader, nodes: List<Node> = [], names: Set<Text> = Set() }
+type Parser { input: Reader, flow: Workflow = Workflow(), names: Set<Text> = Set() }
 
 pub fn parse(text: Str) -> Workflow {
   var parser = Parser { input: Reader(text) }
   if not parser.input.eat_keyword("workflow") { fail parser.input.expected("`workflow`") }
   parser.group(:sequence, none, 0)
   if not parser.input.is_at_end() { fail parser.input.expected("the end of the file") }
-  Workflow { nodes: parser.nodes }
+  parser.flow
 }
 
 // A script and a report refer to things by name, so no two may share one.
@@ -28,29 +28,30 @@ fn Parser.new_name(edit self) -> Text {
 }
 
 fn Parser.group(edit self, order: Order, parent: Size?, depth: Int) {
+  proved require @flow.can_add_to(parent)
+  claim workflow.grew_inside(old @flow.nodes, @flow.nodes, parent else -1)
+
   mark = @input.mark()
   if depth > max_nesting {
     fail @input.error_at(mark, "groups are nested more than {max_nesting} deep")
   }
 
-  var group = @heading(order)
+  group = @heading(order)
   if parent is none and group.is_optional {
     fail @input.error_at(mark, "the workflow itself can't be optional")
   }
 
-  // The group takes its place before its children do, and is filled in after them.
-  node = @nodes.size
-  @nodes.push(Node { parent, kind: :group(group) })
+  node = @flow.add(parent, :group(group))
   while not @input.eat_symbol("}") {
-    group.children.push(@nodes.size)
+    invariant @flow.can_add_to(node)
+    invariant workflow.grew_inside(old @flow.nodes, @flow.nodes, parent else -1)
+
     @child(node, depth + 1)
   }
 
-  if group.children.is_empty() {
-    fail @input.error_at(mark, "`{group.name}` has nothing in it")
+  if @flow.group(node).children.is_empty() {
+    fail @input.error_at(mark, "`{@flow.name(node)}` has nothing in it")
   }
-
-  @nodes[node].kind = :group(group)
 }
 
 // Reads a group's name and settings, and its opening brace.
@@ -74,10 +75,13 @@ fn Parser.heading(edit self, order: Order) -> Group {
 }
 
 fn Parser.child(edit self, parent: Size, depth: Int) {
+  proved require @flow.can_add_to(parent)
+  claim workflow.grew_inside(old @flow.nodes, @flow.nodes, parent)
+
   if @input.eat_keyword("do") {
     forward = @step()
     undo = @undo(forward.name)
-    @nodes.push(Node { parent, kind: :action(Action { forward, undo }) })
+    _ = @flow.add(parent, :action(Action { forward, undo }))
   } else if @input.eat_keyword("scope") {
     @group(:sequence, parent, depth)
   } else if @input.eat_keyword("parallel") {

@@ -41,9 +41,70 @@ pub type Kind = action(Action) | group(Group)
 pub data Node { parent: Size?, kind: Kind }
 
 // The nodes are in the order that they were written, so the workflow's own group comes first.
-pub data Workflow { nodes: List<Node> }
+pub type Workflow { pub readonly nodes: List<Node> }
+  // Every node but the first is inside a group that was opened above it, and hasn't been closed.
+  claim every node in 0..@nodes.size {
+    parent = parent_of(@nodes, node)
+    parent < node and (parent < 0) == (node == root) and is_open(@nodes, parent, node)
+  }
+
+  // A group's children are just the nodes that have it as their parent, in the order written.
+  claim every node in 1..@nodes.size { children_of(@nodes, parent_of(@nodes, node)).has(node) }
+  claim every group in 0..@nodes.size {
+    children = children_of(@nodes, group)
+    every at, child in children {
+      parent_of(@nodes, child) == group and every before in 0..at { children[before] < child }
+    }
+  }
 
 pub const root: Size = 0
+
+// Returns -1 if there's none.
+pub spec fn parent_of(nodes: [Node], node: Int) -> Int {
+  if nodes.get(node) is some(found) and found.parent is some(parent) { parent } else { -1 }
+}
+
+pub spec fn children_of(nodes: [Node], node: Int) -> [Size] {
+  if nodes.get(node) is some(found) and found.kind is :group(group) { group.children } else { [] }
+}
+
+// Whether all that's written after the group, and before `to`, is inside it.
+pub spec fn is_open(nodes: [Node], group: Int, to: Int) -> Bool {
+  every inner in group + 1..to { parent_of(nodes, inner) >= group }
+}
+
+// Whether `nodes` starts with nodes that have the same parents, and the rest are inside the group.
+pub spec fn grew_inside(before: [Node], nodes: [Node], group: Int) -> Bool {
+  before.size <= nodes.size
+    and (every node in 0..before.size { parent_of(nodes, node) == parent_of(before, node) })
+    and every node in before.size..nodes.size { parent_of(nodes, node) >= group }
+}
+
+// Whether the next node may have this parent.
+pub spec fn Workflow.can_add_to(self, parent: Size?) -> Bool {
+  group = parent else return @nodes.size == 0
+  group < @nodes.size and is_open(@nodes, group, @nodes.size)
+}
+
+pub fn Workflow.new() -> Workflow { Workflow { nodes: [] } }
+
+// Adds a node after all the others, as the last child of its parent, and returns its position.
+pub fn Workflow.add(edit self, parent: Size?, take kind: Kind) -> Size {
+  proved require @can_add_to(parent)
+  proved require if kind is :group(group) { group.children.is_empty() }
+  claim result == (old @nodes).size and @nodes.size == result + 1
+  claim @nodes[result] == Node { parent, kind: old kind }
+  claim grew_inside(old @nodes, @nodes, parent else -1)
+
+  node = @nodes.size
+  if parent is some(outer) {
+    :group(group) = edit @nodes[outer].kind else panic("only a group has children")
+    group.children.push(node)
+  }
+
+  @nodes.push(Node { parent, kind })
+  node
+}
 
 pub fn Workflow.group(self, node: Size) -> read Group {
   :group(group) = @nodes[node].kind else panic("only a group has children")
