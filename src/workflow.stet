@@ -1,4 +1,6 @@
 // A workflow, as a tree of groups and actions.
+part proofs/workflow
+
 import ./ledger { Role, Side }
 import ./spans { Millis }
 
@@ -150,25 +152,113 @@ pub fn Workflow.step_names(self) -> Set<Text> {
   names
 }
 
+// Whether the node is `outer` itself, or is written somewhere inside it.
+pub spec fn is_within(nodes: [Node], node: Int, outer: Int) -> Bool {
+  decreases node
+
+  parent = parent_of(nodes, node)
+  node == outer or (0 <= parent < node and is_within(nodes, parent, outer))
+}
+
+pub spec fn is_sequence(nodes: [Node], node: Int) -> Bool {
+  nodes.get(node) is some(found) and found.kind is :group(group) and group.order == :sequence
+}
+
+// One node follows from another if they're in different parts of a group that isn't parallel, and
+// its part is written later.
+pub spec fn follows(nodes: [Node], later: Int, earlier: Int) -> Bool {
+  any second in 0..nodes.size {
+    any first in 0..second {
+      parent_of(nodes, first) == parent_of(nodes, second)
+        and is_sequence(nodes, parent_of(nodes, second))
+        and is_within(nodes, earlier, first)
+        and is_within(nodes, later, second)
+    }
+  }
+}
+
+pub spec fn is_action(nodes: [Node], node: Int) -> Bool {
+  nodes.get(node) is some(found) and found.kind is :action(_)
+}
+
+// Whether the node is an action that's written with an undo step, or with `undo manually`.
+pub spec fn has_undo(nodes: [Node], node: Int) -> Bool {
+  nodes.get(node) is some(found)
+    and found.kind is :action(action)
+    and action.undo is :step(_) | :manually
+}
+
+// Whether the roles tell a ledger just what the workflow says: which actions have something to
+// undo, and which follow from which.
+pub spec fn describes(roles: [Role], nodes: [Node]) -> Bool {
+  roles.size == nodes.size
+    and (every node, role in roles { role.needs_undo == has_undo(nodes, node) })
+    and every earlier in 0..nodes.size {
+      every later in 0..nodes.size {
+        if is_action(nodes, earlier) {
+          follows(nodes, later, earlier)
+            == (later > earlier and roles[later].rank > roles[earlier].rank)
+        }
+      }
+    }
+}
+
 pub fn Workflow.roles(self) -> List<Role> {
-  ranks = @ranks()
+  claim describes(result, @nodes)
+
+  ends = @ends()
+  ranks = @ranks(ends)
+  prove every earlier in 0..@nodes.size {
+    every later in 0..@nodes.size {
+      if is_action(@nodes, earlier) {
+        follows(@nodes, later, earlier) == (later > earlier and ranks[later] > ranks[earlier])
+      }
+    }
+  } by {
+    ranks_tell_what_follows(self, ends, ranks, later, earlier)
+  }
+
   List.filled_by(@nodes.size, node => Role {
     rank: ranks[node],
     needs_undo: @nodes[node].kind is :action(action) and action.undo is not :nothing,
   })
 }
 
+// Returns, for each node, the position just past all that's inside it.
+fn Workflow.ends(self) -> List<Int> {
+  claim are_ends(@nodes, result)
+
+  var ends = List.filled(@nodes.size, 0)
+  for node in reverse 0..@nodes.size {
+    invariant ends.size == @nodes.size
+    invariant every done in node..@nodes.size { ends_at(@nodes, done, ends[done]) }
+
+    if @nodes[node].kind is :group(group) and group.children.last() is some(last) {
+      proof ends_with_its_last_child(self, node, last, ends[last])
+      ends[node] = ends[last]
+    } else {
+      proof ends_at_once(self, node)
+      ends[node] = node + 1
+    }
+  }
+
+  ends
+}
+
 // Numbers the nodes as if the branches of every parallel group were written in the opposite order.
-fn Workflow.ranks(self) -> List<Int> {
-  var ranks = List.filled(@nodes.size, 0), next_rank = 0
-  var stack: List<Size> = [root]
-  while stack.pop() is some(node) {
-    ranks[node] = next_rank
-    next_rank += 1
-    :group(group) = @nodes[node].kind else continue
-    match group.order {
-      :sequence => stack.extend(group.children.reversed())
-      :parallel => stack.extend(group.children)
+fn Workflow.ranks(self, ends: [Int]) -> List<Int> {
+  proved require are_ends(@nodes, ends)
+  claim are_ranks(@nodes, ends, result)
+
+  var ranks = List.filled(@nodes.size, 0)
+  for node in 0..@nodes.size {
+    invariant ranks.size == @nodes.size
+    invariant every done in 1..node { is_ranked(@nodes, ends, ranks, done) }
+
+    parent = @nodes[node].parent else continue
+    ranks[node] = ranks[parent] + match @group(parent).order {
+      :sequence => node - parent
+      :parallel => 1 + ends[parent] - ends[node]
     }
   }
 
