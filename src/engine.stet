@@ -4,7 +4,7 @@ import ./agenda { Agenda, ClockOverflow }
 import ./ledger { Entry, Ledger, Move, Side }
 import ./script { Script }
 import ./spans { Millis }
-import ./workflow { Retry, Workflow, root }
+import ./workflow { Node, Retry, Workflow, root }
 
 // A workflow is stuck if it's still waiting for a step that will never answer.
 pub type Ending = completed | rolled_back | stuck
@@ -41,8 +41,30 @@ type Engine {
   agenda: Agenda,
   progress: List<Progress>,
 }
+  claim workflow.describes(@ledger.roles, @flow.nodes)
+
+// Whether, each time an action's undo starts, every attempt at an action that follows it in the
+// workflow, and that has something to undo, has failed or been undone.
+spec fn undoes_in_order(nodes: [Node], entries: [Entry]) -> Bool {
+  every at, undo in entries {
+    every earlier in 0..at {
+      later = entries[earlier].node
+      if undo.event == :step(:undo, :started)
+          and entries[earlier].event == :step(:forward, :started)
+          and workflow.is_action(nodes, undo.node)
+          and workflow.follows(nodes, later, undo.node)
+          and workflow.has_undo(nodes, later) {
+        ledger.happened(entries, earlier, at, later, :forward, :failed)
+          or ledger.happened(entries, 0, at, later, :undo, :succeeded)
+      }
+    }
+  }
+}
 
 pub fn rehearse(flow: Workflow, take script: Script) -> Rehearsal {
+  claim if succeeds { workflow.describes(result.ledger.roles, flow.nodes) }
+  claim if succeeds { undoes_in_order(flow.nodes, result.ledger.entries) }
+
   var engine = Engine {
     flow,
     script,
@@ -53,6 +75,8 @@ pub fn rehearse(flow: Workflow, take script: Script) -> Rehearsal {
 
   engine.begin(root, :forward)
   while engine.agenda.ring_next() is some((node, alarm)) {
+    invariant identical(engine.flow, flow)
+
     match alarm {
       :answer => engine.end_attempt(node)
       :limit => engine.reach_limit(node)

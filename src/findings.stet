@@ -1,6 +1,7 @@
 // Judges a rehearsal by what its ledger says happened.
 import ./engine { Rehearsal }
 import ./ledger { Entry, Ledger }
+import ./workflow { Workflow }
 
 pub type Verdict =
   | completed
@@ -108,5 +109,17 @@ pub fn verdict(rehearsal: Rehearsal) -> Verdict {
     :rolled_back if has_undo_failed => :rolled_back_after_undo_failures
     :rolled_back => :rolled_back_cleanly
     :stuck => :stuck
+  }
+}
+
+// A person who works down the list never undoes an action while one that followed from it is still
+// waiting further down.
+pub proof fn listed_in_a_safe_order(flow: Workflow, rehearsal: Rehearsal) {
+  require workflow.describes(rehearsal.ledger.roles, flow.nodes)
+  claim if left_behind(rehearsal) returns left {
+    every at, node in left {
+      workflow.has_undo(flow.nodes, node)
+        and every waiting in left[at + 1..] { not workflow.follows(flow.nodes, waiting, node) }
+    }
   }
 }

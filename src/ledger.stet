@@ -73,7 +73,14 @@ spec fn says(entry: Entry, node: Int, side: Side, move: Move) -> Bool {
 }
 
 // Whether one of the entries in `from..to` records this move.
-spec fn happened(entries: [Entry], from: Int, to: Int, node: Int, side: Side, move: Move) -> Bool {
+pub spec fn happened(
+  entries: [Entry],
+  from: Int,
+  to: Int,
+  node: Int,
+  side: Side,
+  move: Move,
+) -> Bool {
   any at, entry in entries { from <= at < to and says(entry, node, side, move) }
 }
 
