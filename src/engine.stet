@@ -64,6 +64,7 @@ spec fn undoes_in_order(nodes: [Node], entries: [Entry]) -> Bool {
 pub fn rehearse(flow: Workflow, take script: Script) -> Rehearsal {
   claim if succeeds { workflow.describes(result.ledger.roles, flow.nodes) }
   claim if succeeds { undoes_in_order(flow.nodes, result.ledger.entries) }
+  claim if succeeds { result.is_borne_out(flow) }
 
   var engine = Engine {
     flow,
@@ -97,7 +98,43 @@ pub fn rehearse(flow: Workflow, take script: Script) -> Rehearsal {
     if progress.phase == :unwound { unwound.add(node) }
   }
 
-  Rehearsal { ending, unwound, unreached: engine.script.unreached(), ledger: engine.ledger }
+  rehearsal = Rehearsal {
+    ending,
+    unwound,
+    unreached: engine.script.unreached(),
+    ledger: engine.ledger,
+  }
+
+  if not rehearsal.is_borne_out(flow) { panic("a rehearsal ends as its ledger says") }
+  rehearsal
+}
+
+// The verdict rests on `ending` and `unwound`, which the ledger has no say in. This checks them
+// against it, so that a slip in scheduling can't pass for a workflow that completed.
+fn Rehearsal.is_borne_out(self, flow: Workflow) -> Bool {
+  var is_waiting = false, is_settled = true
+  for node in 0..flow.nodes.size {
+    moves = [@ledger.latest_move(node, :forward), @ledger.latest_move(node, :undo)]
+    if moves.has(:started) { is_waiting = true }
+    if not @is_settled(flow, node) { is_settled = false }
+  }
+
+  match @ending {
+    :completed => not is_waiting and is_settled and not @unwound.has(root)
+    :rolled_back => not is_waiting and is_settled and @unwound.has(root)
+    :stuck => is_waiting
+  }
+}
+
+// A rollback takes in all of the workflow or of an optional group. Any other action has succeeded,
+// and nothing has tried to undo it.
+fn Rehearsal.is_settled(self, flow: Workflow, node: Size) -> Bool {
+  if flow.nodes[node].parent is some(parent) and @unwound.has(parent) { return @unwound.has(node) }
+  if @unwound.has(node) { return flow.rolls_itself_back(node) }
+
+  flow.nodes[node].kind is :group(_)
+    or (@ledger.latest_move(node, :forward) == :succeeded
+      and @ledger.latest_move(node, :undo) is none)
 }
 
 fn Engine.side(self, node: Size) -> Side {

@@ -43,6 +43,13 @@ fn load<T: Owned>(name: Str, path: Path?, parse: fn(Str) -> T fails scan.ParseEr
 }
 
 fn run(options: Options) -> Verdict {
+  // What's printed is the whole report on the rehearsal that's judged, and nothing else.
+  claim if succeeds {
+    any engine.rehearse(flow, _) returned rehearsal {
+      io.printed() == report.text(flow, rehearsal) and result == findings.verdict(rehearsal)
+    }
+  }
+
   flow = load(options.workflow.text(), options.workflow.path(), parser.parse)
   answers = match options.script {
     some(file) => load(file.text(), file.path(), text => script.parse(text, flow))
