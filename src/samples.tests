@@ -27,7 +27,8 @@ pub data Part {
   grace: Int = 0,
 }
 
-pub data Sample { parts: List<Part> = [], workflow: Text = "", script: Text = "" }
+// The script has a step's name and its answers on each line.
+pub data Sample { parts: List<Part> = [], workflow: Text = "", script: List<(Text, Text)> = [] }
 
 // A line of the printed timeline.
 pub data Line { at: Int, name: Text, what: Text }
@@ -39,6 +40,7 @@ pub type Style = plain | tangled
 pub fn Sample.new(seed: Int, style: Style) -> Sample {
   var sample = Sample {}, rng = random.new(seed)
   sample.add_group(edit rng, style, [])
+  rng.shuffle(edit sample.script)
   sample
 }
 
@@ -101,21 +103,39 @@ fn Sample.add_call(edit self, edit rng: Rng, name: Str) -> Call {
   timeout: Int? = if rng.chance(0.2) { (2 + rng.below(3)) * minute } else { none }
   if timeout is some(span) { @workflow.add(" timeout {span}ms") }
 
-  var cues = List<Cue>()
+  takes = rng.below(4) * minute
+  @workflow.add(" takes {takes}ms")
+  cues: List<Cue> = if rng.chance(0.1) {
+    [Cue { word: "ok", after: takes }]
+  } else {
+    @add_cues(edit rng, name, takes)
+  }
+
+  Call { name, timeout, retries: @add_retries(edit rng), cues }
+}
+
+// Gives the step a line in the script, and returns its answers one by one.
+fn Sample.add_cues(edit self, edit rng: Rng, name: Str, takes: Int) -> List<Cue> {
+  var cues = List<Cue>(), written = List<Text>()
   for _ in 0..=rng.below(3) {
     word: Text = match rng.below(50) {
       0 => "hang"
-      1..=10 => "fail"
+      1..=11 => "fail"
       else => "ok"
     }
 
-    cues.push(Cue { word, after: rng.below(4) * minute })
+    cue = Cue { word, after: rng.below(4) * minute }
+    times = if rng.chance(0.2) { 2 } else { 1 }
+    cues.grow_by(times, cue)
+
+    var answer = "{word}"
+    if word != "hang" and cue.after != takes { answer.add(" after {cue.after}ms") }
+    if times > 1 { answer.add(" times {times}") }
+    written.push(answer)
   }
 
-  written =
-    cues.map(cue => if cue.word == "hang" { cue.word } else { "{cue.word} after {cue.after}ms" })
-  @script.add("{name}: {written.join(", ")}\n")
-  Call { name, timeout, retries: @add_retries(edit rng), cues }
+  @script.push((name, written.join(", ")))
+  cues
 }
 
 fn Sample.add_retries(edit self, edit rng: Rng) -> Retries {
@@ -133,7 +153,8 @@ fn Sample.add_retries(edit self, edit rng: Rng) -> Retries {
 // Returns what the program prints for this sample.
 pub fn Sample.report(self) -> Text {
   flow = parser.parse(@workflow)
-  report.text(flow, engine.rehearse(flow, script.parse(@script, flow)))
+  answers = @script.map(((step, answers)) => "{step}: {answers}").join("\n")
+  report.text(flow, engine.rehearse(flow, script.parse(answers, flow)))
 }
 
 // Returns the lines under one of a report's titles, each as a list of words.
