@@ -1,116 +1,242 @@
-// A plain, recursive version of the language without parallel groups, written from README.md. It
-// says exactly when each step should start, which the rules alone don't.
-import ./samples { Call, Retries, Sample }
+// A plain, recursive version of the language, written from README.md and NOTES.md. It says exactly
+// what should happen when, which the rules alone don't. It has no queue, and runs each branch of a
+// parallel group to its end before it looks at the next.
+import ./samples { Call, Part, Retries, Sample, Style }
+import ./spans
 
-const forever = 1 << 60
+// Within one millisecond, what's due goes in this order, and then in the order written.
+type Turn = answer | limit | cutoff | start
 
-type Outcome = done | failed | unknown
+// Something can be due only because a later turn has been taken, as when a step that takes no time
+// starts, and then answers. It comes right after its cause, so `turns` begins with such causes.
+data Instant { ms: Int, turns: List<(Int, Size)> = [] }
 
-// A step will never answer, so nothing more happens.
-data Stuck {}
+Instant is Ordered
+
+const forever = Instant { ms: 1 << 60 }
+
+fn Instant.then(self, delay: Int, kind: Turn, id: Size) -> Instant {
+  if self == forever { return forever }
+  turn = (Int(kind), id)
+  causes = @turns.filter(cause => delay == 0 and cause >= turn)
+  Instant { ms: @ms + delay, turns: causes + [turn] }
+}
+
+fn earliest(a: Instant, b: Instant) -> Instant {
+  if a < b { a } else { b }
+}
+
+fn latest(a: Instant, b: Instant) -> Instant {
+  if a < b { b } else { a }
+}
 
 // Nothing starts from `stop` on, and no answer is waited for beyond `cutoff`.
-data Bounds { stop: Int, cutoff: Int }
+data Bounds { stop: Instant = forever, cutoff: Instant = forever }
+
+// How a part went. The group around it can tell that it has failed for good before it ends.
+data Run {
+  end: Instant,
+  is_done: Bool = false,
+  failed_at: Instant = forever,
+  timed_out_at: Instant = forever,  // which also rules out the retries of the groups around it
+}
+
+// Adds another part of the same group.
+fn Run.include(edit self, other: Run) {
+  @end = latest(@end, other.end)
+  @is_done = @is_done and other.is_done
+  @failed_at = earliest(@failed_at, other.failed_at)
+  @timed_out_at = earliest(@timed_out_at, other.timed_out_at)
+}
 
 type Model {
-  sample: Sample,
-  now: Int = 0,
-  starts: List<Text> = [],
+  sample: read Sample,
+  lines: List<(Instant, Text)> = [],
   attempts: Map<Text, Int> = Map(),
-  outcomes: Map<Size, Outcome> = Map(),  // A group that has been rolled back counts as done.
+  done: Set<Size> = Set(),  // A group that has been rolled back counts as done.
+  timed_out: Set<Size> = Set(),
   rolled_back: Set<Size> = Set(),
   left_behind: Set<Size> = Set(),
 }
 
-// Waits before a retry, and returns whether there is one.
-fn Model.wait(edit self, retries: Retries, used: Int, bounds: Bounds) -> Bool {
-  if used == retries.count or @now >= bounds.stop { return false }
-  @now = min(@now + retries.wait * retries.backoff.pow(used), bounds.stop)
-  @now < bounds.stop
+fn Model.say(edit self, at: Instant, line: Str) {
+  if at != forever { @lines.push((at, "{at.ms} {line}")) }
 }
 
-fn Model.call(edit self, call: Call, bounds: Bounds) -> Outcome {
-  var used = 0
+// Returns when a part next has its turn, which is at once if it's stopped while it waits.
+fn turn_after(from: Instant, delay: Int, id: Size, stop: Instant) -> Instant {
+  earliest(from.then(delay, :start, id), stop.then(0, :start, id))
+}
+
+// Returns the wait after this attempt.
+fn Model.wait(edit self, at: Instant, id: Size, retries: Retries, attempt: Int, of: Str) -> Int {
+  wait = retries.wait * retries.backoff.pow(attempt - 1)
+  if wait > 0 { @say(at, "n{id} waiting {spans.text(wait)} to retry{of}") }
+  wait
+}
+
+// Runs a step or an undo step, with its retries.
+fn Model.call(edit self, call: Call, id: Size, from: Instant, bounds: Bounds) -> Run {
+  is_undo = call.name != "n{id}"
+  (start, success, failure, silence) = if is_undo {
+    ("started to undo n{id}", "undid n{id}", "FAILED to undo n{id}", "TIMED OUT undoing n{id}")
+  } else {
+    ("started", "succeeded", "FAILED", "TIMED OUT")
+  }
+
+  var now = from, wait = 0, attempt = 1
   loop {
+    now = turn_after(now, wait, id, bounds.stop)
+    if now > bounds.stop { return Run { end: now } }
+    if @timed_out.has(id) { return Run { end: now, failed_at: now, timed_out_at: now } }
+
     cue = call.cue(@attempts.get(call.name) else 0)
     @attempts.increment(call.name)
-    @starts.push("{call.name} at {@now}")
-    answered = if cue.word == "hang" { forever } else { @now + cue.after }
-    @now = min(min(answered, @now + (call.timeout else forever)), bounds.cutoff)
-    if @now == forever { fail Stuck {} }
-    if @now < answered { return :unknown }
-    if cue.word == "ok" { return :done }
-    if not @wait(call.retries, used, bounds) { return :failed }
-    used += 1
-  }
-}
+    @say(now, "{call.name} {start}{if attempt > 1 { " (attempt {attempt})" } else { "" }}")
 
-fn Model.run(edit self, id: Size, bounds: Bounds) -> Outcome {
-  if @outcomes.get(id) == :done { return :done }
-  if @now >= bounds.stop { return :failed }
-  if @outcomes.get(id) == :unknown { return :unknown }
+    answered = if cue.word == "hang" { forever } else { now.then(cue.after, :answer, id) }
+    timeout = if call.timeout is some(span) { now.then(span, :answer, id) } else { forever }
+    now = earliest(earliest(answered, timeout), bounds.cutoff.then(0, :answer, id))
+    if now == forever { return Run { end: forever } }
+    if now < answered {
+      why: Text = if now == timeout and call.timeout is some(span) {
+        "no answer in {spans.text(span)}"
+      } else {
+        "cut off by n{bounds.cutoff.turns[bounds.cutoff.turns.size - 1].1}'s limit"
+      }
 
-  part = copy @sample.parts[id]
-  if part.forward is some(call) {
-    outcome = @call(call, bounds)
-    @outcomes[id] = outcome
-    return outcome
-  }
-
-  outcome = @run_group(part, bounds)
-  if outcome != :done {
-    if id != 0 and not part.is_optional { return outcome }
-    if @now >= bounds.stop { return :failed }
-    @undo(id)
-  }
-
-  @outcomes[id] = :done
-  :done
-}
-
-fn Model.run_group(edit self, part: samples.Part, outer: Bounds) -> Outcome {
-  deadline = @now + (part.limit else forever)
-  bounds = Bounds {
-    stop: min(outer.stop, deadline),
-    cutoff: min(outer.cutoff, deadline + part.grace),
-  }
-
-  var used = 0
-  loop {
-    var outcome = Outcome.done
-    for child in part.children {
-      if outcome == :done { outcome = @run(child, bounds) }
+      @say(now, "{call.name} {silence} ({why})")
+      @timed_out.add(id)
+      return Run { end: now, failed_at: now, timed_out_at: now }
     }
 
-    if outcome == :done and @now > deadline { return :failed }
-    if outcome != :failed or not @wait(part.retries, used, bounds) { return outcome }
-    used += 1
+    @say(now, "{call.name} {if cue.word == "ok" { success } else { failure }}")
+    if cue.word == "ok" { return Run { end: now, is_done: true } }
+    if attempt > call.retries.count or now >= bounds.stop {
+      return Run { end: now, failed_at: now }
+    }
+
+    wait = @wait(now, id, call.retries, attempt, if is_undo { " its undo" } else { "" })
+    attempt += 1
   }
 }
 
-fn Model.undo(edit self, id: Size) {
-  if @rolled_back.has(id) { return }
+fn Model.run(edit self, id: Size, from: Instant, bounds: Bounds) -> Run {
+  if @done.has(id) { return Run { end: from, is_done: true } }
+  if from >= bounds.stop { return Run { end: from } }
+
+  part = copy @sample.parts[id]
+  var run = match part.forward {
+    some(call) => @call(call, id, from, bounds)
+    none => @run_group(id, part, from, bounds)
+  }
+
+  // The failure of an optional group goes no further.
+  if not run.is_done and (id == 0 or part.is_optional) {
+    if run.end >= bounds.stop { return Run { end: run.end } }
+    how = if id == 0 { "so it's" } else { "but is optional, so it alone is" }
+    @say(run.end, "n{id} failed, {how} rolled back")
+    run = Run { end: @undo(id, run.end), is_done: true }
+  }
+
+  if run.is_done { @done.add(id) }
+  run
+}
+
+// Runs a group with its retries, and within its limit.
+fn Model.run_group(edit self, id: Size, part: Part, from: Instant, outer: Bounds) -> Run {
+  deadline = if part.limit is some(span) { from.then(span, :limit, id) } else { forever }
+  bounds = Bounds {
+    stop: earliest(outer.stop, deadline),
+    cutoff: earliest(outer.cutoff, deadline.then(part.grace, :cutoff, id)),
+  }
+
+  var run = Run { end: from }, wait = 0
+  for attempt in 1..=part.retries.count + 1 {
+    now = turn_after(run.end, wait, id, bounds.stop)
+    run = Run { end: now }
+    if now > bounds.stop { break }
+    if attempt > 1 { @say(now, "n{id} resumed (attempt {attempt})") }
+
+    run = @run_children(part, now, bounds)
+    if run.is_done or attempt > part.retries.count { break }
+
+    // With retries left, only a timeout fails the group for good.
+    run.failed_at = run.timed_out_at
+    if run.timed_out_at != forever or run.end >= bounds.stop { break }
+    wait = @wait(run.end, id, part.retries, attempt, "")
+  }
+
+  if deadline < run.end and part.limit is some(span) {
+    @say(deadline, "n{id} REACHED ITS LIMIT of {spans.text(span)}")
+    run.include(Run { end: deadline, failed_at: deadline })
+  }
+
+  run
+}
+
+fn Model.run_children(edit self, part: Part, from: Instant, outer: Bounds) -> Run {
+  var bounds = outer, run = Run { end: from, is_done: true }
+
+  // Try each branch by itself, to learn when the first of them fails for good and stops the rest.
+  if part.is_parallel {
+    for child in part.children {
+      var alone = Model { ..self, lines: [] }
+      run.failed_at = earliest(run.failed_at, alone.run(child, from, outer).failed_at)
+    }
+  }
+
+  for child in part.children {
+    bounds.stop = earliest(bounds.stop, run.failed_at)
+    run.include(@run(child, if part.is_parallel { from } else { copy run.end }, bounds))
+  }
+
+  run
+}
+
+// Rolls a part back, and returns when that's over.
+fn Model.undo(edit self, id: Size, from: Instant) -> Instant {
+  if @rolled_back.has(id) { return from }
   @rolled_back.add(id)
   part = copy @sample.parts[id]
-  for child in reverse part.children { @undo(child) }
+  turn = from.then(0, :start, id)
+  var end = turn
+  for child in reverse part.children {
+    end = latest(end, @undo(child, if part.is_parallel { turn } else { end }))
+  }
 
-  outcome = @outcomes.get(id) else return
-  if not part.needs_undo() or outcome == :failed { return }
-  if outcome == :done and @left_behind.all(other => other < id) and part.undo is some(call) {
-    if @call(call, Bounds { stop: forever, cutoff: forever }) == :done { return }
+  if not part.needs_undo() or not (@done.has(id) or @timed_out.has(id)) { return end }
+  is_held_back = @left_behind.any(other => @sample.follows(other, id))
+  if @done.has(id) and not is_held_back and part.undo is some(call) {
+    run = @call(call, id, from, Bounds {})
+    if run.is_done { return run.end }
+    end = run.end
   }
 
   @left_behind.add(id)
+  end
 }
 
-test "without parallel groups, every step starts just when the model says" {
+// Compares every line of the timeline, except those that explain what wasn't done.
+fn compare(seed: Int, style: Style) {
+  sample = Sample(seed, style)
+  var model = Model { sample }
+  _ = model.run(0, Instant { ms: 0 }, Bounds {})
+  model.lines.sort_with((a, b) => a.0 < b.0)
+
+  printed = samples.timeline(sample.report()).filter(line => not line.what.starts_with("not "))
+  expect (seed, printed.map(line => "{line.at} {line.name} {line.what}"))
+    == (seed, model.lines.map(line => line.1))
+}
+
+test "without parallel groups, everything happens just when the model says" {
   set_time_limit(120s)
-  for seed in 0..2000 {
-    sample = Sample(seed, :plain)
-    var model = Model { sample }
-    _ = model.run(0, Bounds { stop: forever, cutoff: forever }) catch Stuck {} {}
-
-    started = samples.timeline(sample.report()).filter(line => line.what.starts_with("started"))
-    expect (seed, started.map(line => "{line.name} at {line.at}")) == (seed, model.starts)
-  }
+  for seed in 0..2000 { compare(seed, :plain) }
 }
+
+test "so it does with them, and with limits that tie with answers and starts" {
+  set_time_limit(120s)
+  for seed in 0..2000 { compare(seed, :tangled) }
+}
+
+test "and for any other seed" (seed: Int) { compare(seed, :tangled) }

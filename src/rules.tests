@@ -13,14 +13,6 @@ type Audit {
   rolled_back: Set<Size> = Set(),  // the groups whose rollback has begun
 }
 
-// One action follows another if it comes later in the innermost group that holds both, and that
-// group isn't parallel.
-fn Audit.follows(self, later: Size, earlier: Size) -> Bool {
-  parts = @sample.parts
-  common = parts[later].path.last_where(id => parts[earlier].path.has(id)) else panic("one tree")
-  later > earlier and common != earlier and not parts[common].is_parallel
-}
-
 fn Audit.actions(self) -> List<Size> {
   var found = List<Size>()
   for id, part in @sample.parts {
@@ -37,7 +29,7 @@ fn Audit.is_in_effect(self, id: Size) -> Bool {
 }
 
 fn Audit.is_held_back(self, id: Size) -> Bool {
-  @actions().any(other => @follows(other, id) and @is_in_effect(other))
+  @actions().any(other => @sample.follows(other, id) and @is_in_effect(other))
 }
 
 fn Audit.is_dropped(self, id: Size) -> Bool {
@@ -48,8 +40,8 @@ fn Audit.check_start(self, id: Size, at: Int) {
   expect not @is_dropped(id)
   expect at < (@sample.parts[0].limit else Int.max_value())
   for other in @actions() {
-    if @follows(other, id) { expect @forward[other].state == :untried }
-    if @follows(id, other) {
+    if @sample.follows(other, id) { expect @forward[other].state == :untried }
+    if @sample.follows(id, other) {
       expect @forward[other].state == :succeeded or @is_dropped(other)
       expect @forward[other].state != :running and @undo[other].state != :running
     }

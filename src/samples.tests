@@ -47,6 +47,13 @@ pub fn Sample.new(seed: Int, style: Style) -> Sample {
 pub fn Part.needs_undo(self) -> Bool { @undo is not none or @is_manual }
 pub fn Call.cue(self, attempt: Int) -> Cue { @cues[min(attempt, @cues.size - 1)] }
 
+// One action follows another if it comes later in the innermost group that holds both, and that
+// group isn't parallel.
+pub fn Sample.follows(self, later: Size, earlier: Size) -> Bool {
+  common = @parts[later].path.last_where(id => @parts[earlier].path.has(id)) else panic("one tree")
+  later > earlier and common != earlier and not @parts[common].is_parallel
+}
+
 fn Sample.add_group(edit self, edit rng: Rng, style: Style, above: [Size]) {
   id = @parts.size
   var part = Part {
