@@ -10,7 +10,9 @@ type Audit {
   sample: Sample,
   forward: List<Seen>,
   undo: List<Seen>,
-  rolled_back: Set<Size> = Set(),  // the groups whose rollback has begun
+  rolled_back: Set<Size> = Set(),   // the groups whose rollback has begun
+  failed_undos: Set<Size> = Set(),  // the actions whose undo step has failed, first to fail first
+  passed_over: Set<Size> = Set(),   // the actions that the timeline says weren't undone
 }
 
 fn Audit.actions(self) -> List<Size> {
@@ -28,9 +30,11 @@ fn Audit.is_in_effect(self, id: Size) -> Bool {
     and @undo[id].state != :succeeded
 }
 
-fn Audit.is_held_back(self, id: Size) -> Bool {
-  @actions().any(other => @sample.follows(other, id) and @is_in_effect(other))
+fn Audit.holder(self, id: Size) -> Size? {
+  @actions().first_where(other => @sample.follows(other, id) and @is_in_effect(other))
 }
+
+fn Audit.is_held_back(self, id: Size) -> Bool { @holder(id) is not none }
 
 fn Audit.is_dropped(self, id: Size) -> Bool {
   @sample.parts[id].path.any(group => @rolled_back.has(group))
@@ -55,7 +59,7 @@ fn Audit.check_undo_start(self, id: Size, call: Call) {
 
 // Follows one step's lines, which have to match what the script has for it.
 fn Seen.take_in(edit self, line: Line, call: Call) {
-  if line.what.starts_with("started") {
+  if line.is_start() {
     expect @state is :untried | :failed
     self = Seen { state: :running, attempts: @attempts + 1, since: line.at }
     return
@@ -77,15 +81,18 @@ fn Seen.take_in(edit self, line: Line, call: Call) {
 fn Audit.take_in(edit self, line: Line) {
   id = Size(line.name[1..].to_int() else panic("a name ends with its position"))
   part = @sample.parts[id]
-  is_start = line.what.starts_with("started")
   if line.what.starts_with("failed, ") {
     expect (id == 0 or part.is_optional) and not @rolled_back.has(id)
     @rolled_back.add(id)
   } else if part.undo is some(call) and call.name == line.name {
-    if is_start { @check_undo_start(id, call) }
+    if line.is_start() { @check_undo_start(id, call) }
     @undo[id].take_in(line, call)
+    if @undo[id].state == :failed { @failed_undos.add(id) }
+  } else if line.what.starts_with("not undone") {
+    expect line.what == "not undone: {@obstacle(id)}" and @is_in_effect(id) and @is_dropped(id)
+    @passed_over.add(id)
   } else if part.forward is some(call) and not is_remark(line) {
-    if is_start { @check_start(id, line.at) }
+    if line.is_start() { @check_start(id, line.at) }
     @forward[id].take_in(line, call)
   }
 }
@@ -103,7 +110,63 @@ fn Audit.has_excuse(self, id: Size) -> Bool {
     or (@undo[id].state == :failed and @undo[id].attempts == call.retries.count + 1)
 }
 
-// Checks the report for one sample, and returns its last line.
+// Says why a rollback can't start to undo this action now.
+fn Audit.obstacle(self, id: Size) -> Text {
+  if @forward[id].state == :timed_out { return "it isn't known to have completed" }
+  if @holder(id) is some(other) { return "n{other} has to be dealt with first" }
+  expect @sample.parts[id].is_manual
+  "that takes a person"
+}
+
+// Says how an action that's left behind stands at the end.
+fn Audit.standing(self, id: Size, is_stuck: Bool) -> Text {
+  if @forward[id].state is :running | :timed_out { return "may have happened" }
+  if @undo[id].state is :running | :timed_out { return "may or may not have been undone" }
+  if @undo[id].state == :failed { return "still in effect, since its undo failed" }
+  if @sample.parts[id].is_manual { return "still in effect, and only a person can undo it" }
+  if @holder(id) is some(other) { return "still in effect, held back by n{other}" }
+  expect is_stuck
+  "still in effect, since the workflow is stuck"
+}
+
+// Returns all that a person should be told. `left` has what's left behind, in the order written.
+fn Audit.advice(self, left: [Size]) -> List<Text> {
+  var advice = List<Text>()
+  for id in reverse @actions() {
+    is_left = left.has(id)
+    if @forward[id].state == :running or (is_left and @forward[id].state == :timed_out) {
+      advice.push("n{id} never answered. Find out whether it happened.")
+    } else if is_left and @sample.parts[id].is_manual {
+      advice.push("n{id} has no undo step. Undo it by hand.")
+    } else if @undo[id].state is :running | :timed_out {
+      advice.push("u{id} never answered. Find out whether n{id} was undone.")
+    } else if @undo[id].state == :failed {
+      advice.push("u{id} failed. Undo n{id} by hand.")
+    }
+  }
+
+  for id in @failed_undos {
+    if @undo[id].state == :succeeded {
+      advice.push("u{id} failed before it succeeded. Check that n{id} was undone properly.")
+    }
+  }
+
+  if left.size > 1 {
+    advice.push("Work through what's left behind in the order listed.")
+  }
+
+  advice
+}
+
+// Returns the groups that rolled themselves back, and aren't inside another that did.
+fn Audit.outermost_dropped(self) -> List<Text> {
+  groups = @rolled_back.keys().sorted()
+  groups
+    .filter(id => @sample.parts[id].path.count(group => groups.has(group)) == 1)
+    .map(id => "n{id}")
+}
+
+// Checks the report for one sample, and returns it.
 fn audit(seed: Int) -> Text {
   sample = Sample(seed, :tangled)
   printed = sample.report()
@@ -116,14 +179,18 @@ fn audit(seed: Int) -> Text {
   is_stuck = (checks.forward + checks.undo).any(seen => seen.state == :running)
   left =
     checks.actions().filter(id => checks.is_in_effect(id) and (is_stuck or checks.is_dropped(id)))
-  listed = samples.section(printed, "Left behind").map(words => words[0])
-  expect listed == left.reversed().map(id => "n{id}")
+  expect samples.section(printed, "Left behind")
+    == left.reversed().map(id => "n{id} {checks.standing(id, is_stuck)}")
   expect is_stuck or left.all(id => checks.has_excuse(id))
+  expect is_stuck or left.all(id => checks.passed_over.has(id) == (checks.undo[id].attempts == 0))
+  expect samples.section(printed, "Needs attention") == checks.advice(left)
 
-  undo_lines =
-    lines.filter(line => line.name.starts_with("u") and not line.what.starts_with("started"))
-  expect samples.section(printed, "Undo steps taken").map(words => words[1])
-    == undo_lines.map(line => line.name)
+  undo_lines = lines.filter(line => line.name.starts_with("u") and not line.is_start())
+  expect samples.timeline(printed, "Undo steps taken") == undo_lines
+
+  scripted = sample.script.map(line => line.0)
+  expect samples.optional_section(printed, "In the script, but never reached")
+    == scripted.filter(step => not lines.any(line => line.name == step and line.is_start()))
 
   is_clean =
     not is_stuck and left.is_empty() and undo_lines.all(line => line.what.starts_with("undid"))
@@ -133,19 +200,52 @@ fn audit(seed: Int) -> Text {
   expect result.contains("stuck") == is_stuck
   expect result.ends_with("was cleanly rolled back.") == (is_clean and has_failed)
   expect result.ends_with("completed.") == (is_clean and not has_failed)
-  if not is_stuck and not has_failed {
+  expect result.ends_with("NOT fully rolled back.")
+    == (not is_stuck and has_failed and not left.is_empty())
+
+  has_completed = not is_stuck and not has_failed
+  expect result.starts_with("Result: n0 completed") == has_completed
+  expect samples.optional_section(printed, "Completed without")
+    == if has_completed { checks.outermost_dropped() } else { [] }
+  if has_completed {
     expect checks.actions()
       .all(id => checks.forward[id].state == :succeeded or checks.is_dropped(id))
   }
 
-  result
+  printed
 }
 
 test "a random workflow keeps every rule" (seed: Int) { _ = audit(seed) }
 
-test "so do a thousand more, which between them end in every way" {
+test "so do a thousand more, which between them end in every way and give every reason" {
   set_time_limit(120s)
   var results = Set<Text>()
-  for seed in 0..1000 { results.add(audit(seed)) }
+  var unsaid: List<Text> = [
+    "it isn't known to have completed",
+    "has to be dealt with first",
+    "that takes a person",
+    "may have happened",
+    "may or may not have been undone",
+    "since its undo failed",
+    "only a person can undo it",
+    "held back by",
+    "since the workflow is stuck",
+    "whether it happened",
+    "has no undo step",
+    "was undone.",
+    "failed. Undo",
+    "failed before it succeeded",
+    "in the order listed",
+    "Completed without",
+    "never reached",
+  ]
+
+  for seed in 0..1000 {
+    printed = audit(seed)
+    results.add(printed.lines().last() else panic("a report isn't empty"))
+    unsaid.retain(words => not printed.contains(words))
+  }
+
   expect results.size == 6
+  expect unsaid == []
 }

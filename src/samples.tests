@@ -164,17 +164,30 @@ pub fn Sample.report(self) -> Text {
   report.text(flow, engine.rehearse(flow, script.parse(answers, flow)))
 }
 
-// Returns the lines under one of a report's titles, each as a list of words.
-pub fn section(printed: Str, title: Str) -> List<List<Text>> {
+// Returns the lines under one of a report's titles, with one space between words.
+pub fn section(printed: Str, title: Str) -> List<Text> {
   body = printed.cut_text("{title}\n").1 else panic("the report has no {title}")
   lines = body.cut_text("\n\n").0.lines().filter(line => line != "  nothing")
-  lines.map(line => line.words().map(word => "{word}"))
+  lines.map(line => line.words().list().join(" "))
 }
 
-pub fn timeline(printed: Str) -> List<Line> {
-  section(printed, "Timeline").map(words => Line {
-    at: spans.parse(words[0]) else panic("a line starts with its time"),
-    name: words[1],
-    what: words[2..].join(" "),
+// The same for a section that's left out if it would be empty.
+pub fn optional_section(printed: Str, title: Str) -> List<Text> {
+  if not printed.contains("{title}\n") { return [] }
+  lines = section(printed, title)
+  expect not lines.is_empty()
+  lines
+}
+
+pub fn timeline(printed: Str, title: Str = "Timeline") -> List<Line> {
+  section(printed, title).map(line => {
+    words = line.words().list()
+    Line {
+      at: spans.parse(words[0]) else panic("a line starts with its time"),
+      name: words[1],
+      what: words[2..].join(" "),
+    }
   })
 }
+
+pub fn Line.is_start(self) -> Bool { @what.starts_with("started") }
