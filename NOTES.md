@@ -13,6 +13,9 @@ SPEC.md is a brief. Where it can be read two ways, the program takes the more ca
   it, as a failed undo does.
 - **What does it mean to retry a whole scope?** It resumes. Its finished steps stay finished, and
   nothing is undone between its attempts.
+- **Is an optional group's rollback in time if its last undo answers at the very moment of an outer
+  limit?** Taken as yes only if the rollback has nothing more to go through. If it still has to pass
+  over an action, even one that says `undo nothing`, the limit comes first and the outer group fails.
 
 ## Rules that must always hold
 1. Only an action that completed is undone.
@@ -22,6 +25,8 @@ SPEC.md is a brief. Where it can be read two ways, the program takes the more ca
 5. If an undo step fails, the workflow is never reported as cleanly rolled back.
 6. Whatever a rollback leaves behind is listed for a person.
 7. A rollback undoes everything that these rules let it.
+8. What's left behind is listed in an order that's safe to undo it in, and nothing else is listed.
+9. The exit code is 0 or 1 only if nothing needs a person, and 0 only if the workflow completed.
 
 An action that says `undo nothing` is never in effect, so it holds nothing back and isn't listed,
 even if it timed out.
@@ -37,6 +42,8 @@ even if it timed out.
   resumes.
 - At one moment, answers come first, then limits, and then new starts. So an answer at the very
   moment of a timeout or a limit counts. Other ties go in the order that the workflow is written.
+- In such a tie, these count as starts: a group's attempt, the end of a wait that's cut short, and a
+  rollback's coming to a group or an action.
 - A step that succeeds during a grace has completed, but its group has still failed.
 - An answer that would come after a timeout or a grace is never seen.
 - Limits don't apply to undo steps. Only their own timeouts do.
@@ -47,3 +54,4 @@ even if it timed out.
   undone with the group around it.
 - A stuck workflow lists everything that's in effect as left behind.
 - A rehearsal that would outlast the clock, about 292 million years, is refused with exit code 2.
+  So is one in which a limit, a wait or an answer falls due after that, even if it would be cut short.

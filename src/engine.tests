@@ -119,6 +119,11 @@ test "waits that outgrow the clock are an error" {
   expect starts("do a retry 99 wait 1s backoff 2 undo A", "a: fail") fails ClockOverflow {}
 }
 
+test "so is a limit beyond the clock's end, even if it wouldn't be reached" {
+  body = `do a undo A  scope s limit 9223372036854775807ms { do b undo B }`
+  expect starts(body, "") fails ClockOverflow {}
+}
+
 test "a scope's retry resumes at the step that failed" {
   body = `do a undo A  scope s retry 1 wait 10s { do b undo B  do c retry 1 undo C }`
   expect starts(body, "c: fail times 3, ok") == "0s a, 1s b, 2s c, 3s c, 14s c, 15s c: completed"
@@ -217,6 +222,15 @@ test "an optional group that was rolled back isn't run or undone again" {
 test "an outer limit lets an optional group's rollback finish" {
   expect starts(extras, "c: fail  B: ok after 1m", "limit 10s")
     == "0s a, 1s b, 2s c, 3s B, 1m3s A: rolled_back"
+}
+
+test "at the very moment of an outer limit, a rollback is in time only if nothing is left of it" {
+  expect starts(`scope o optional { do a undo A  do b undo B }`, "b: fail", "limit 3s")
+    == "0s a, 1s b, 2s A: completed"
+
+  body = `scope o optional { do check undo nothing  do a undo A  do b undo B }`
+  expect starts(body, "b: fail", "limit 4s") == "0s check, 1s a, 2s b, 3s A: rolled_back"
+  expect starts(body, "b: fail", "limit 4s1ms") == "0s check, 1s a, 2s b, 3s A: completed"
 }
 
 test "a resumed optional group doesn't repeat a step that timed out" {
