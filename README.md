@@ -108,25 +108,48 @@ is taken to have had no effect. examples/ has four scripts for onboarding.flow.
 
 ## What's proved
 A step starts only if a ledger (src/ledger.stet) accepts it, and the report is made from that ledger.
-For every ledger, it's proved that:
+The proofs start from the workflow as the parser hands it over, and end at the list of what's left
+behind, the verdict and the exit code. For every workflow and script:
 
 - Only an action that completed is undone.
 - A step or an undo step that succeeded or timed out is never attempted again, and a retry only
   follows a failure. So no action is undone twice.
-- When an undo starts, each action that followed from that one has failed, been undone, not started
-  or has nothing to undo.
-- If any attempt at an undo step failed or timed out, the verdict is neither "cleanly rolled back"
-  nor a plain "completed". It isn't "cleanly rolled back" if any action may still be in effect.
-- Unless the workflow completed, every action that may still be in effect is in the list of what's
-  left behind. If it completed, so is every such action that a rollback went through.
+- When an action's undo starts, each action that follows it has failed, been undone, not started or
+  says `undo nothing`. One action follows another if it's in a later part of a scope, or of the
+  workflow, that holds both. The ledger counts no others as following, so branches don't hold each
+  other back.
+- The list of what's left behind has just the actions that are, or may be, still in effect, or if the
+  workflow completed, just those of them that a rollback went through. Each is there once, and
+  before any that it follows.
+- The verdict is "completed" or "stuck" just when the workflow ended that way, and "NOT fully rolled
+  back" just when it was rolled back and something may still be in effect. It's a plain "completed"
+  or "cleanly rolled back" only if no attempt at an undo step failed or timed out, and nothing is
+  left behind.
+- Once the report has been printed, the exit code is 0 or 1 just for those two clean verdicts, and
+  otherwise 3. It's 2 if a file is refused or the clock runs out. The report is of the same
+  rehearsal as the exit code.
+
+## What's checked on every run
+The proofs take the engine's word for how the workflow ended, and for what its rollbacks went
+through. Before anything is printed, that word is checked against the ledger, and the program panics
+(exit code 101) unless:
+
+- It's stuck just when a step is still waiting for its answer.
+- Otherwise, each rollback took in all of the workflow or of an optional group, and every other
+  action succeeded and was left alone.
 
 ## What's only tested
-- Reading workflows and scripts, and working out which actions follow from which, and which have
-  something to undo.
-- That steps do start when they should, and that a rollback goes through all of its group and undoes
-  everything it safely can. That includes retries, time limits and optional groups.
-- The words of the report, and the exit code.
+- That workflows and scripts are read as they're written, and that valid ones are accepted. All that's
+  proved of the parser is that it builds a well-formed tree.
+- That steps do start when they should, and that a rollback undoes everything it safely can. That
+  includes retries, time limits and optional groups.
+- The words of the report, including how the list of what's left behind and the verdict are printed.
+- That the program doesn't panic.
 
-Besides examples, the tests check every rule in NOTES.md against the printed reports of a thousand
-random workflows, and compare when each step starts with a plain model's times for two thousand
-that have no parallel groups.
+Besides examples, the tests run random workflows through the parser and read the printed reports:
+
+- src/rules.tests checks a thousand against rules 1 to 8 in NOTES.md, and works out from each
+  timeline what the sections below it have to say.
+- src/model.tests compares four thousand timelines, line by line, with a plain model's. Half are
+  drawn with parallel groups, and with limits that tie with other events. The "not retried" lines are
+  left out, and only examples check those.
