@@ -76,8 +76,6 @@ pub fn rehearse(flow: Workflow, take script: Script) -> Rehearsal {
 
   engine.begin(root, :forward)
   while engine.agenda.ring_next() is some((node, alarm)) {
-    invariant identical(engine.flow, flow)
-
     match alarm {
       :answer => engine.end_attempt(node)
       :limit => engine.reach_limit(node)

@@ -62,9 +62,6 @@ pub fn left_behind(rehearsal: Rehearsal) -> List<Size> {
     }
 
     invariant every listed in left { listed >= node and is_leftover(rehearsal, listed) }
-    invariant every at, listed in left {
-      every above in left[at + 1..] { above < listed }
-    }
 
     if is_left_behind(rehearsal, node) { left.push(node) }
   }

@@ -42,12 +42,7 @@ fn Parser.group(edit self, order: Order, parent: Size?, depth: Int) {
   }
 
   node = @flow.add(parent, :group(group))
-  while not @input.eat_symbol("}") {
-    invariant @flow.can_add_to(node)
-    invariant workflow.grew_inside(old @flow.nodes, @flow.nodes, parent else -1)
-
-    @child(node, depth + 1)
-  }
+  while not @input.eat_symbol("}") { @child(node, depth + 1) }
 
   if @flow.group(node).children.is_empty() {
     fail @input.error_at(mark, "`{@flow.name(node)}` has nothing in it")

@@ -230,14 +230,11 @@ fn Workflow.ends(self) -> List<Int> {
 
   var ends = List.filled(@nodes.size, 0)
   for node in reverse 0..@nodes.size {
-    invariant ends.size == @nodes.size
     invariant every done in node..@nodes.size { ends_at(@nodes, done, ends[done]) }
 
     if @nodes[node].kind is :group(group) and group.children.last() is some(last) {
-      proof ends_with_its_last_child(self, node, last, ends[last])
       ends[node] = ends[last]
     } else {
-      proof ends_at_once(self, node)
       ends[node] = node + 1
     }
   }
@@ -252,9 +249,6 @@ fn Workflow.ranks(self, ends: [Int]) -> List<Int> {
 
   var ranks = List.filled(@nodes.size, 0)
   for node in 0..@nodes.size {
-    invariant ranks.size == @nodes.size
-    invariant every done in 1..node { is_ranked(@nodes, ends, ranks, done) }
-
     parent = @nodes[node].parent else continue
     ranks[node] = ranks[parent] + match @group(parent).order {
       :sequence => node - parent

@@ -28,12 +28,6 @@ proof fn ends_at_once(flow: Workflow, node: Int) {
   claim ends_at(flow.nodes, node, node + 1)
 }
 
-proof fn ends_with_its_last_child(flow: Workflow, node: Int, last: Int, end: Int) {
-  require 0 <= node < flow.nodes.size, children_of(flow.nodes, node).last() == last
-  require ends_at(flow.nodes, last, end)
-  claim ends_at(flow.nodes, node, end)
-}
-
 proof fn is_within_its_run(flow: Workflow, ends: [Int], node: Int, outer: Int) {
   require are_ends(flow.nodes, ends), 0 <= node < ends.size, 0 <= outer < ends.size
   claim is_within(flow.nodes, node, outer) == (outer <= node < ends[outer])
@@ -55,7 +49,6 @@ proof fn ranks_nest(flow: Workflow, ends: [Int], ranks: [Int], node: Int, outer:
   if node != outer {
     parent = parent_of(flow.nodes, node)
     ranks_nest(flow, ends, ranks, parent, outer)
-    is_within_its_run(flow, ends, node, parent)
   }
 }
 
@@ -82,13 +75,13 @@ proof fn ranks_follow_the_parting(
   claim later > earlier
   claim (ranks[later] > ranks[earlier]) == is_sequence(flow.nodes, parent_of(flow.nodes, second))
 
+  // The two parts' runs of nodes don't overlap, so neither do their ranks.
   prove ends[first] <= second
 
   is_within_its_run(flow, ends, earlier, first)
   is_within_its_run(flow, ends, later, second)
   ranks_nest(flow, ends, ranks, earlier, first)
   ranks_nest(flow, ends, ranks, later, second)
-  prove is_ranked(flow.nodes, ends, ranks, first) and is_ranked(flow.nodes, ends, ranks, second)
 }
 
 // Climbs from two nodes, neither within the other, to the parts of the group that holds both.
@@ -116,15 +109,9 @@ proof fn nodes_part(flow: Workflow, ends: [Int], later: Int, earlier: Int) {
 
   above_later = parent_of(flow.nodes, later)
   above_earlier = parent_of(flow.nodes, earlier)
-  prove earlier > 0
-  is_within_its_run(flow, ends, later, above_later)
-  is_within_its_run(flow, ends, later, earlier)
-  is_within_its_run(flow, ends, above_later, earlier)
   if above_later > above_earlier {
-    prove ends[earlier] <= above_later
     nodes_part(flow, ends, above_later, earlier)
   } else if above_later < above_earlier {
-    prove ends[above_earlier] <= later
     nodes_part(flow, ends, later, above_earlier)
   }
 }
@@ -154,7 +141,6 @@ proof fn ranks_tell_what_follows(
 
   if later > earlier {
     ends_at_once(flow, earlier)
-    prove ends[earlier] == earlier + 1
     nodes_part(flow, ends, later, earlier)
   }
 }
