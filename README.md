@@ -127,7 +127,7 @@ behind, the verdict and the exit code. For every workflow and script:
   left behind.
 - Once the report has been printed, the exit code is 0 or 1 just for those two clean verdicts, and
   otherwise 3. It's 2 if a file is refused or the clock runs out. The report is of the same
-  rehearsal as the exit code.
+  rehearsal as the exit code. The proof leaves out `--help` and a mistaken command line.
 
 ## What's checked on every run
 The proofs take the engine's word for how the workflow ended, and for what its rollbacks went
