@@ -238,6 +238,17 @@ test "a resumed optional group doesn't repeat a step that timed out" {
   expect starts(body, "x: fail, ok  b: hang, ok", "retry 1") == "0s x, 0s b, 5s x: completed"
 }
 
+test "nor does it start anything else, whichever way round its branches are written" {
+  slow = `scope s { do c takes 10s undo C  do d undo manually }`
+  check = `do b timeout 5s undo nothing`
+  (written, first_starts) =
+    each(("{slow} {check}", "0s x, 0s c, 0s b"), ("{check} {slow}", "0s x, 0s b, 0s c"))
+
+  body = "parallel p \{ do x takes 8s undo X  parallel o optional \{ {written} } }"
+  expect starts(body, "x: fail, ok  b: hang", "retry 1")
+    == "{first_starts}, 10s x, 10s C: completed"
+}
+
 // In `extras`, a is node 1, o is 2, b is 3, c is 4 and d is 5.
 fn is_believed(answers: Str, ending: Ending, unwound: [Size]) -> Bool {
   flow = parser.parse("workflow w \{ {extras} }")
