@@ -27,6 +27,8 @@ SPEC.md is a brief. Where it can be read two ways, the program takes the more ca
 7. A rollback undoes everything that these rules let it.
 8. What's left behind is listed in an order that's safe to undo it in, and nothing else is listed.
 9. The exit code is 0 or 1 only if nothing needs a person, and 0 only if the workflow completed.
+10. Once a step has timed out, no action starts in the nearest optional group around it, or if
+    there's none, in the workflow.
 
 An action that says `undo nothing` is never in effect, so it holds nothing back and isn't listed,
 even if it timed out.

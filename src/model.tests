@@ -88,7 +88,6 @@ fn Model.call(edit self, call: Call, id: Size, from: Instant, bounds: Bounds) ->
   loop {
     now = turn_after(now, wait, id, bounds.stop)
     if now > bounds.stop { return Run { end: now } }
-    if @timed_out.has(id) { return Run { end: now, failed_at: now, timed_out_at: now } }
 
     cue = call.cue(@attempts.get(call.name) else 0)
     @attempts.increment(call.name)
@@ -155,7 +154,7 @@ fn Model.run_group(edit self, id: Size, part: Part, from: Instant, outer: Bounds
   for attempt in 1..=part.retries.count + 1 {
     now = turn_after(run.end, wait, id, bounds.stop)
     run = Run { end: now }
-    if now > bounds.stop { break }
+    if now > bounds.stop or @timed_out.any(action => @sample.falls_with(action) == id) { break }
     if attempt > 1 { @say(now, "n{id} resumed (attempt {attempt})") }
 
     run = @run_children(part, now, bounds)
@@ -239,4 +238,9 @@ test "so it does with them, and with limits that tie with answers and starts" {
   for seed in 0..2000 { compare(seed, :tangled) }
 }
 
-test "and for any other seed" (seed: Int) { compare(seed, :tangled) }
+test "and when many steps fail or time out" {
+  set_time_limit(120s)
+  for seed in 0..1000 { compare(seed, :troubled) }
+}
+
+test "and for any other seed" (seed: Int) { compare(seed, each(Style.tangled, Style.troubled)) }

@@ -1,5 +1,5 @@
 // Checks the rules in NOTES.md against the reports that random workflows print.
-import ./samples { Call, Line, Sample }
+import ./samples { Call, Line, Sample, Style }
 
 type State = untried | running | succeeded | failed | timed_out
 
@@ -40,8 +40,16 @@ fn Audit.is_dropped(self, id: Size) -> Bool {
   @sample.parts[id].path.any(group => @rolled_back.has(group))
 }
 
+// Whether a step has timed out, and this action is bound to be rolled back along with it.
+fn Audit.is_doomed(self, id: Size) -> Bool {
+  path = @sample.parts[id].path
+  @actions()
+    .any(other => @forward[other].state == :timed_out and path.has(@sample.falls_with(other)))
+}
+
 fn Audit.check_start(self, id: Size, at: Int) {
   expect not @is_dropped(id)
+  expect not @is_doomed(id)
   expect at < (@sample.parts[0].limit else Int.max_value())
   for other in @actions() {
     if @sample.follows(other, id) { expect @forward[other].state == :untried }
@@ -167,8 +175,8 @@ fn Audit.outermost_dropped(self) -> List<Text> {
 }
 
 // Checks the report for one sample, and returns it.
-fn audit(seed: Int) -> Text {
-  sample = Sample(seed, :tangled)
+fn audit(seed: Int, style: Style) -> Text {
+  sample = Sample(seed, style)
   printed = sample.report()
   unseen = List.filled(sample.parts.size, Seen {})
   var checks = Audit { sample, forward: unseen, undo: unseen }
@@ -215,7 +223,9 @@ fn audit(seed: Int) -> Text {
   printed
 }
 
-test "a random workflow keeps every rule" (seed: Int) { _ = audit(seed) }
+test "a random workflow keeps every rule" (seed: Int) {
+  _ = audit(seed, each(Style.tangled, Style.troubled))
+}
 
 test "so do a thousand more, which between them end in every way and give every reason" {
   set_time_limit(120s)
@@ -241,11 +251,16 @@ test "so do a thousand more, which between them end in every way and give every 
   ]
 
   for seed in 0..1000 {
-    printed = audit(seed)
+    printed = audit(seed, :tangled)
     results.add(printed.lines().last() else panic("a report isn't empty"))
     unsaid.retain(words => not printed.contains(words))
   }
 
   expect results.size == 6
   expect unsaid == []
+}
+
+test "and two thousand in which many steps fail or time out" {
+  set_time_limit(120s)
+  for seed in 0..2000 { _ = audit(seed, :troubled) }
 }

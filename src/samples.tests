@@ -28,18 +28,24 @@ pub data Part {
 }
 
 // The script has a step's name and its answers on each line.
-pub data Sample { parts: List<Part> = [], workflow: Text = "", script: List<(Text, Text)> = [] }
+pub data Sample {
+  style: Style,
+  parts: List<Part> = [],
+  workflow: Text = "",
+  script: List<(Text, Text)> = [],
+}
 
 // A line of the printed timeline.
 pub data Line { at: Int, name: Text, what: Text }
 
 // A `plain` sample has no parallel groups, and none of its limits falls at the same moment as
-// anything else. A `tangled` one has both.
-pub type Style = plain | tangled
+// anything else. A `tangled` one has both. In a `troubled` one, more steps fail, and those in
+// optional groups often time out, so that such groups are often stopped and resumed.
+pub type Style = plain | tangled | troubled
 
 pub fn Sample.new(seed: Int, style: Style) -> Sample {
-  var sample = Sample {}, rng = random.new(seed)
-  sample.add_group(edit rng, style, [])
+  var sample = Sample { style }, rng = random.new(seed)
+  sample.add_group(edit rng, [])
   rng.shuffle(edit sample.script)
   sample
 }
@@ -54,19 +60,25 @@ pub fn Sample.follows(self, later: Size, earlier: Size) -> Bool {
   later > earlier and common != earlier and not @parts[common].is_parallel
 }
 
-fn Sample.add_group(edit self, edit rng: Rng, style: Style, above: [Size]) {
+// Returns the group that's rolled back if this action fails for good.
+pub fn Sample.falls_with(self, action: Size) -> Size {
+  @parts[action].path.last_where(id => @parts[id].is_optional) else 0
+}
+
+fn Sample.add_group(edit self, edit rng: Rng, above: [Size]) {
   id = @parts.size
+  is_troubled = @style == :troubled
   var part = Part {
     path: above + [id],
-    is_parallel: id > 0 and style == :tangled and rng.chance(0.5),
+    is_parallel: id > 0 and @style != :plain and rng.chance(if is_troubled { 0.8 } else { 0.5 }),
   }
 
   part.is_optional = id > 0 and rng.chance(0.3)
   @workflow.add(if id == 0 { "workflow" } else if part.is_parallel { "parallel" } else { "scope" })
   @workflow.add(" n{id}{if part.is_optional { " optional" } else { "" }}")
-  part.retries = @add_retries(edit rng)
+  part.retries = @add_retries(edit rng, if is_troubled { 0.1 } else { 0.6 })
   if rng.chance(0.25) {
-    limit = rng.below(20) * minute + if style == :plain { 1 + rng.below(minute - 1) } else { 0 }
+    limit = rng.below(20) * minute + if @style == :plain { 1 + rng.below(minute - 1) } else { 0 }
     part.limit = limit
     part.grace = rng.below(4) * minute
     @workflow.add(" limit {limit}ms grace {part.grace}ms")
@@ -78,7 +90,7 @@ fn Sample.add_group(edit self, edit rng: Rng, style: Style, above: [Size]) {
     child = @parts.size
     @parts[id].children.push(child)
     if above.size < 3 and rng.chance(0.4) {
-      @add_group(edit rng, style, part.path)
+      @add_group(edit rng, part.path)
     } else {
       @add_action(edit rng, part.path)
     }
@@ -89,8 +101,9 @@ fn Sample.add_group(edit self, edit rng: Rng, style: Style, above: [Size]) {
 
 fn Sample.add_action(edit self, edit rng: Rng, above: [Size]) {
   id = @parts.size
+  is_hasty = @style == :troubled and above.any(group => @parts[group].is_optional)
   @workflow.add("do ")
-  var part = Part { path: above + [id], forward: @add_call(edit rng, "n{id}") }
+  var part = Part { path: above + [id], forward: @add_call(edit rng, "n{id}", is_hasty) }
   @workflow.add(" undo ")
   match rng.below(20) {
     0 => {
@@ -98,16 +111,17 @@ fn Sample.add_action(edit self, edit rng: Rng, above: [Size]) {
       @workflow.add("manually")
     }
     1..=3 => @workflow.add("nothing")
-    else => part.undo = @add_call(edit rng, "u{id}")
+    else => part.undo = @add_call(edit rng, "u{id}", is_hasty: false)
   }
 
   @workflow.add("\n")
   @parts.push(part)
 }
 
-fn Sample.add_call(edit self, edit rng: Rng, name: Str) -> Call {
+fn Sample.add_call(edit self, edit rng: Rng, name: Str, is_hasty: Bool) -> Call {
   @workflow.add(name)
-  timeout: Int? = if rng.chance(0.2) { (2 + rng.below(3)) * minute } else { none }
+  (chance, least) = if is_hasty { (0.6, 0) } else { (0.2, 2) }
+  timeout: Int? = if rng.chance(chance) { (least + rng.below(3)) * minute } else { none }
   if timeout is some(span) { @workflow.add(" timeout {span}ms") }
 
   takes = rng.below(4) * minute
@@ -118,7 +132,7 @@ fn Sample.add_call(edit self, edit rng: Rng, name: Str) -> Call {
     @add_cues(edit rng, name, takes)
   }
 
-  Call { name, timeout, retries: @add_retries(edit rng), cues }
+  Call { name, timeout, retries: @add_retries(edit rng, 0.6), cues }
 }
 
 // Gives the step a line in the script, and returns its answers one by one.
@@ -128,6 +142,7 @@ fn Sample.add_cues(edit self, edit rng: Rng, name: Str, takes: Int) -> List<Cue>
     word: Text = match rng.below(50) {
       0 => "hang"
       1..=11 => "fail"
+      12..=24 if @style == :troubled => "fail"
       else => "ok"
     }
 
@@ -145,8 +160,8 @@ fn Sample.add_cues(edit self, edit rng: Rng, name: Str, takes: Int) -> List<Cue>
   cues
 }
 
-fn Sample.add_retries(edit self, edit rng: Rng) -> Retries {
-  if rng.chance(0.6) { return Retries { count: 0, wait: 0, backoff: 1 } }
+fn Sample.add_retries(edit self, edit rng: Rng, chance_of_none: F64) -> Retries {
+  if rng.chance(chance_of_none) { return Retries { count: 0, wait: 0, backoff: 1 } }
   retries = Retries {
     count: 1 + rng.below(2),
     wait: rng.below(3) * minute,
