@@ -53,7 +53,8 @@ even if it timed out.
 - The workflow carries on after an optional group's rollback even if that wasn't clean, and then
   exits with 3. Such a group is never run or rolled back again.
 - An optional group that's stopped by a failure outside it doesn't roll itself back. It's resumed or
-  undone with the group around it.
+  undone with the group around it. But if a step of its own has timed out, it's rolled back at the
+  moment when it would have been resumed.
 - A stuck workflow lists everything that's in effect as left behind.
 - A rehearsal that would outlast the clock, about 292 million years, is refused with exit code 2.
   So is one in which a limit, a wait or an answer falls due after that, even if it would be cut short.

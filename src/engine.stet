@@ -23,7 +23,11 @@ data Progress {
   phase: Phase = :idle,
   attempts: Int = 0,
   is_stopped: Bool = false,  // A group around it has failed, so it mustn't start anything new.
-  is_final: Bool = false,    // It mustn't be tried again, even if it has retries left.
+  is_late: Bool = false,     // It has reached its limit.
+
+  // A step that went unanswered, and without which the node can't finish. An outer retry gives a
+  // node its retries and its time afresh, but can't take this away.
+  doubtful_step: Text? = none,
 
   // For an action: how the attempt that's under way will end.
   coming: (Move, Text)? = none,
@@ -33,6 +37,9 @@ data Progress {
   children_busy: Size = 0,
   has_failed: Bool = false,
 }
+
+// Whether the node mustn't be tried again, even if it has retries left.
+fn Progress.is_final(self) -> Bool { @is_late or @doubtful_step is not none }
 
 type Engine {
   flow: read Workflow,
@@ -150,7 +157,10 @@ fn Engine.remark(edit self, node: Size, detail: Str) {
 }
 
 fn Engine.begin(edit self, node: Size, side: Side) {
-  @progress[node] = Progress { phase: :busy(side) }
+  doubtful_step = if side == :forward { @progress[node].doubtful_step.take() } else { none }
+  if doubtful_step is some(step) { @remark(node, "not resumed: {step} may have succeeded") }
+
+  @progress[node] = Progress { phase: :busy(side), doubtful_step }
   @agenda.set(node, :wake, 0)
   @cancel_limit(node)
   if side == :forward and @flow.limit(node) is some(limit) {
@@ -159,7 +169,7 @@ fn Engine.begin(edit self, node: Size, side: Side) {
 }
 
 fn Engine.wake(edit self, node: Size) {
-  if @progress[node].is_stopped or @progress[node].is_final { return @give_up(node) }
+  if @progress[node].is_stopped or @progress[node].is_final() { return @give_up(node) }
 
   match (@flow.nodes[node].kind is :group(_), @side(node)) {
     (true, _) => @try_group(node)
@@ -180,11 +190,7 @@ fn Engine.end(edit self, node: Size, phase: Phase) {
 // Actions
 
 fn Engine.try_action(edit self, node: Size) {
-  if @start_attempt(node) { return }
-
-  // An outer retry has resumed an optional group, in which this step went unanswered.
-  @fail_upward(node, @flow.name(node))
-  @give_up(node)
+  if not @start_attempt(node) { panic("a step is only tried again after it has failed") }
 }
 
 fn Engine.try_undo(edit self, node: Size) {
@@ -304,7 +310,7 @@ fn Engine.is_over(self, node: Size, side: Side) -> Bool {
 fn Engine.fail_upward(edit self, node: Size, doubtful_step: Text?) {
   if doubtful_step is some(step) {
     if @may_retry(node) { @remark(node, "not retried: {step} may have succeeded") }
-    @progress[node].is_final = true
+    @progress[node].doubtful_step = step
   }
 
   if not @progress[node].has_failed { @stop_children(node) }
@@ -338,12 +344,12 @@ fn Engine.retry(self, node: Size) -> Retry {
 
 fn Engine.may_retry(self, node: Size) -> Bool {
   progress = @progress[node]
-  progress.attempts <= @retry(node).count and not progress.is_stopped and not progress.is_final
+  progress.attempts <= @retry(node).count and not progress.is_stopped and not progress.is_final()
 }
 
 fn Engine.was_denied_a_retry(self, node: Size) -> Bool {
   progress = @progress[node]
-  progress.has_failed and not progress.is_final and progress.attempts <= @retry(node).count
+  progress.has_failed and not progress.is_final() and progress.attempts <= @retry(node).count
 }
 
 fn Engine.retry_or_give_up(edit self, node: Size) {
@@ -389,7 +395,7 @@ fn Engine.cancel_limit(edit self, node: Size) {
 fn Engine.reach_limit(edit self, node: Size) {
   limit = @flow.limit(node) else panic("only a group with a limit sets this alarm")
   @remark(node, "REACHED ITS LIMIT of {spans.text(limit.within)}")
-  @progress[node].is_final = true
+  @progress[node].is_late = true
   @fail_upward(node, none)
   @cut_wait_short(node)
   @agenda.set(node, :cutoff, limit.grace)

@@ -114,3 +114,11 @@ test "the timeline says why a step with retries left wasn't retried" with scenar
     expect_report("a: hang", 3, "5s  a  not retried: a may have succeeded")
   })
 }
+
+test "the timeline says why an optional group wasn't resumed" with scenarios {
+  with_tool(() => {
+    body = `parallel p { do a undo un-a  scope o optional { do b timeout 5s undo nothing } }`
+    write_file("w", "workflow w retry 1 \{ {body} }")
+    expect_report("a: fail, ok  b: hang", 0, "5s  o  not resumed: b may have succeeded")
+  })
+}
