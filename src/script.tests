@@ -38,3 +38,8 @@ expect problem("a: hang after 1s") == "1:9 `hang` never answers"
 expect problem("a: ok times 0") == "1:13 expected a whole number, 1 or more, but found `0`"
 expect problem("a: fail \"oops\nb: fail \"x\"") == "1:14 expected a closing quote"
 expect problem("a: fail \"\u{1b}[2J\"") == "1:10 expected a closing quote"
+
+test "a comment doesn't swallow a script whose lines end in a bare CR" {
+  var script = script_of("# The card is declined.\ra: fail\r")
+  expect script.answer("a") == Answer { reply: :fail("") }
+}
