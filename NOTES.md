@@ -37,6 +37,8 @@ even if it timed out.
 - Every action has to say how it's undone, and a group can't be empty.
 - Steps, undo steps and groups all have different names. A name starts with an ASCII letter, goes on
   with letters, digits, `_`, `-` or `.`, and isn't a keyword.
+- A comment ends at any line break, including a bare CR. A vertical tab and Unicode's own line breaks
+  are then refused. Only LFs count towards an error's line number.
 - Groups nest at most 1,000 deep, which keeps the program within its stack.
 - A script that names a step the workflow doesn't have, or names one twice, is refused. Steps that
   it names but that never ran are listed in the report.

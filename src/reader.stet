@@ -12,29 +12,46 @@ const keywords: List<Text> = [
 
 pub type Reader { input: scan.Scanner }
 
-pub fn Reader.new(text: Str) -> Reader {
-  Reader { input: scan.new(text.trim_prefix("\u{feff}"), scan.Comments { line: "#" }) }
+pub fn Reader.new(text: Str) -> Reader { Reader { input: scan.new(text.trim_prefix("\u{feff}")) } }
+
+fn is_line_break(c: Char) -> Bool { c is '\n'..='\r' | '\u{85}' | '\u{2028}' | '\u{2029}' }
+
+// Skips spaces and comments. A scanner's own comments only end at LF, and so could hide what an
+// editor shows as the next line.
+fn Reader.skip_to_token(edit self) {
+  while @input.eat_token("#") { _ = @input.eat_chars_while(c => not is_line_break(c)) }
+  _ = @input.skip_to_token()
 }
 
 // Returns where the next token starts.
 pub fn Reader.mark(edit self) -> Size {
-  _ = @input.skip_to_token()
+  @skip_to_token()
   @input.offset()
 }
 
-pub fn Reader.is_at_end(edit self) -> Bool { @input.skip_to_token() is none }
-pub fn Reader.eat_symbol(edit self, symbol: Str) -> Bool { @input.eat_token(symbol) }
-pub fn Reader.eat_keyword(edit self, word: Str) -> Bool { @input.eat_keyword(word, word_bytes) }
+pub fn Reader.is_at_end(edit self) -> Bool {
+  @skip_to_token()
+  @input.is_at_end()
+}
+
+pub fn Reader.eat_symbol(edit self, symbol: Str) -> Bool {
+  @skip_to_token()
+  @input.eat(symbol)
+}
+
+pub fn Reader.eat_keyword(edit self, word: Str) -> Bool {
+  @skip_to_token()
+  @input.eat_keyword(word, word_bytes)
+}
 
 pub fn Reader.error_at(self, mark: Size, message: Str) -> scan.ParseError {
   @input.error_at(mark, message)
 }
 
 // Returns an error that says what should have come next, and what did.
-pub fn Reader.expected(self, wanted: Str) -> scan.ParseError {
+pub fn Reader.expected(edit self, wanted: Str) -> scan.ParseError {
+  mark = @mark()
   var ahead = copy @input
-  _ = ahead.skip_to_token()
-  mark = ahead.offset()
   word = ahead.eat_while(word_bytes)
   found: Text = if not word.is_empty() {
     "`{word}`"
@@ -47,7 +64,8 @@ pub fn Reader.expected(self, wanted: Str) -> scan.ParseError {
   @error_at(mark, "expected {wanted}, but found {found}")
 }
 
-fn Reader.next_word(self) -> Text {
+fn Reader.next_word(edit self) -> Text {
+  @skip_to_token()
   var ahead = copy @input
   ahead.eat_word(word_bytes)
 }
