@@ -7,8 +7,9 @@ the undo steps taken, what's left behind and what needs a person's attention. No
     tmp/main examples/order.flow examples/order.script
     echo 'deploy_site: fail' | tmp/main examples/onboarding.flow -
 
-With no script, every step succeeds. The exit code is 0 if the workflow completed, 1 if it was
-cleanly rolled back, 2 if it couldn't be rehearsed, and 3 if it needs a person's attention.
+With no script, every step answers `ok`, which may still come too late for a timeout or a limit.
+The exit code is 0 if the workflow completed, 1 if it was cleanly rolled back, 2 if it couldn't be
+rehearsed, and 3 if it needs a person's attention.
 
 The first of those rehearsals runs this workflow:
 
@@ -80,7 +81,7 @@ Settings go after the name of a step, an undo step, a group or the workflow:
 |-|-|-|
 | `takes 3s` | a step | How long it takes, unless the script says. The default is 1s. |
 | `timeout 20s` | a step | How long each attempt is waited for. |
-| `retry 2 wait 5s backoff 3` | a step or a group | Up to 2 more attempts after a failure, the first after 5s and the next after 15s. `wait` and `backoff` can be left out. A group resumes: what has succeeded stays, and the rest gets its retries and limits afresh. |
+| `retry 2 wait 5s backoff 3` | a step or a group | Up to 2 more attempts after a failure, the first after 5s and the next after 15s. `backoff` can be left out, or both it and `wait`. A group resumes: what has succeeded stays, and the rest gets its retries and limits afresh. |
 | `limit 5m grace 30s` | a group | It fails unless it's done in 5m, counting all its attempts. Steps that are running then get 30s more to answer, or with no `grace`, none. |
 | `optional` | a group inside the workflow | If it fails, it alone is rolled back, and the workflow carries on. |
 
@@ -97,7 +98,7 @@ finish and be undone cleanly. If a step never answers and nothing times it out, 
 
 ## Scripts
 Each line names a step or an undo step, and gives the answers to its attempts in order. The last
-answer repeats, and a step that isn't named succeeds.
+answer repeats for ever, even if it says `times`, and a step that isn't named answers `ok`.
 
     charge_card: fail "gateway busy" after 2s times 2, ok
     deploy_site: ok after 3m

@@ -15,7 +15,7 @@ import ./script
 // rolled back, 2 if it couldn't be rehearsed, and 3 if it needs a person's attention.
 data Options {
   workflow: cli.File,  // the workflow to run
-  // how its steps answer, or - for standard input. Without it, all succeed
+  // how its steps answer, or - for standard input. Without it, all answer ok
   script: cli.FileOrDash?,
 }
 
