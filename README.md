@@ -109,16 +109,16 @@ is taken to have had no effect. examples/ has four scripts for onboarding.flow.
 
 ## What's proved
 A step starts only if a ledger (src/ledger.stet) accepts it, and the report is made from that ledger.
-The proofs start from the workflow as the parser hands it over, and end at the list of what's left
-behind, the verdict and the exit code. For every workflow and script:
+The proofs start from the workflow as the parser hands it over, and from each step's outcome as the
+ledger has it. They end at the list of what's left behind, the verdict and the exit code. For every
+workflow and script:
 
 - Only an action that completed is undone.
 - A step or an undo step that succeeded or timed out is never attempted again, and a retry only
   follows a failure. So no action is undone twice.
 - When an action's undo starts, each action that follows it has failed, been undone, not started or
   says `undo nothing`. One action follows another if it's in a later part of a scope, or of the
-  workflow, that holds both. The ledger counts no others as following, so branches don't hold each
-  other back.
+  workflow, that holds both.
 - The list of what's left behind has just the actions that are, or may be, still in effect, or if the
   workflow completed, just those of them that a rollback went through. Each is there once, and
   before any that it follows.
@@ -127,8 +127,8 @@ behind, the verdict and the exit code. For every workflow and script:
   or "cleanly rolled back" only if no attempt at an undo step failed or timed out, and nothing is
   left behind.
 - Once the report has been printed, the exit code is 0 or 1 just for those two clean verdicts, and
-  otherwise 3. It's 2 if a file is refused or the clock runs out. The report is of the same
-  rehearsal as the exit code. The proof leaves out `--help` and a mistaken command line.
+  otherwise 3. The report is of the same rehearsal as the exit code. A run that stops with an error
+  message exits with 2. The proof leaves out `--help` and a mistaken command line.
 
 ## What's checked on every run
 The proofs take the engine's word for how the workflow ended, and for what its rollbacks went
@@ -140,17 +140,21 @@ through. Before anything is printed, that word is checked against the ledger, an
   action succeeded and was left alone.
 
 ## What's only tested
-- That workflows and scripts are read as they're written, and that valid ones are accepted. All that's
-  proved of the parser is that it builds a well-formed tree.
-- That steps do start when they should, and that a rollback undoes everything it safely can. That
-  includes retries, time limits and optional groups.
+- That workflows and scripts are read as they're written, that valid ones are accepted, and that
+  others are refused. All that's proved of the parser is that it builds a well-formed tree.
+- That each attempt ends as the script and the time limits say, so that a scripted failure reaches
+  the ledger as a failure.
+- That steps start just when they should, which includes retries, time limits and optional groups.
+  So it's only tested that an action doesn't start after one that it follows has been undone, or in
+  a group that has failed for good.
+- That a rollback undoes everything it safely can, and that branches don't hold each other back.
 - The words of the report, including how the list of what's left behind and the verdict are printed.
 - That the program doesn't panic.
 
 Besides examples, the tests run random workflows through the parser and read the printed reports:
 
-- src/rules.tests checks a thousand against rules 1 to 8 in NOTES.md, and works out from each
-  timeline what the sections below it have to say.
-- src/model.tests compares four thousand timelines, line by line, with a plain model's. Half are
-  drawn with parallel groups, and with limits that tie with other events. The "not retried" lines are
-  left out, and only examples check those.
+- src/rules.tests checks three thousand against rules 1 to 8 and 10 in NOTES.md, and works out from
+  each timeline what the sections below it have to say.
+- src/model.tests compares five thousand timelines, line by line, with a plain model's. Most are
+  drawn with parallel groups, and with limits that tie with other events. The "not retried" and "not
+  resumed" lines are left out, and only examples check those.
