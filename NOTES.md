@@ -3,16 +3,6 @@
 ## Open questions
 SPEC.md is a brief. Where it can be read two ways, the program takes the more cautious one.
 
-- **Is a rollback clean if an undo step fails, and then succeeds on a retry?** Taken as no. The
-  result says that everything was undone, but not cleanly, and the step is listed for a person.
-- **If an action can't be undone, are the actions before it still undone?** Taken as no, since an
-  action is undone "only after the actions that followed from it". They're left in place and
-  listed. Branches that ran beside it are still undone.
-- **Did a step that ran out of time succeed?** Nobody knows. So it isn't retried, which might repeat
-  a success, and it isn't undone, since it may not have completed. It holds back the actions before
-  it, as a failed undo does.
-- **What does it mean to retry a whole scope?** It resumes. Its finished steps stay finished, and
-  nothing is undone between its attempts.
 - **Is an optional group's rollback in time if its last undo answers at the very moment of an outer
   limit?** Taken as yes only if the rollback has nothing more to go through. If it still has to pass
   over an action, even one that says `undo nothing`, the limit comes first and the outer group fails.
@@ -35,10 +25,14 @@ SPEC.md is a brief. Where it can be read two ways, the program takes the more ca
 10. Once a step has timed out, no action starts in the nearest optional group around it, or if
     there's none, in the workflow.
 
-An action that says `undo nothing` is never in effect, so it holds nothing back and isn't listed,
-even if it timed out.
+So an action that can't be undone holds back those before it, and a step that timed out is neither
+retried nor undone. An action that says `undo nothing` is never in effect, so it holds nothing back
+and isn't listed, even if it timed out.
 
 ## Other rules
+- A rollback isn't clean if an undo step fails, and then succeeds on a retry. The result says that
+  everything was undone, but not cleanly, and the step is listed for a person.
+- Nothing is undone between a group's attempts.
 - Every action has to say how it's undone, and a group can't be empty.
 - Steps, undo steps and groups all have different names. A name starts with an ASCII letter, goes on
   with letters, digits, `_`, `-` or `.`, and isn't a keyword.
