@@ -122,3 +122,16 @@ test "the timeline says why an optional group wasn't resumed" with scenarios {
     expect_report("a: fail, ok  b: hang", 0, "5s  o  not resumed: b may have succeeded")
   })
 }
+
+test "`times` on a step's last answer is refused" with scenarios {
+  message = "the last answer repeats for ever, so remove `times` or add another answer after it"
+  with_tool(() => {
+    write_file("w", `workflow w { do a retry 3 undo ua }`)
+    write_file("s", "a: fail times 2\n")
+    expect run_command("w s") == refusal("s:1:9: {message}")
+
+    write_file("w", `workflow w { do pay retry 3 undo refund }`)
+    write_file("s", "pay: fail times 2, ok\nrefund: fail, ok times 1\n")
+    expect run_command("w s") == refusal("s:2:18: {message}")
+  })
+}
