@@ -43,3 +43,36 @@ test "a comment doesn't swallow a script whose lines end in a bare CR" {
   var script = script_of("# The card is declined.\ra: fail\r")
   expect script.answer("a") == Answer { reply: :fail("") }
 }
+
+type Times = Int where 1 <= it <= 4
+data Written { is_ok: Bool, times: Times?, is_times_first: Bool }
+
+// Each answer takes its own time, which tells it from the others. The line ends either at the next
+// name or at the end of the file.
+test "an answer comes just as many times as it says, or else the script is refused" (
+  earlier: List<Written>,
+  last: Written,
+) {
+  answers = earlier + [last]
+  var parts = List<Text>()
+  for at, answer in answers {
+    times: Text = if answer.times is some(count) { " times {count}" } else { "" }
+    settings = if answer.is_times_first { "{times} after {at}ms" } else { " after {at}ms{times}" }
+    parts.push("{if answer.is_ok { "ok" } else { "fail" }}{settings}")
+  }
+
+  line = "a: {parts.join(", ")}"
+  text = each(line, "{line}\nb: ok")
+  var script = script_of(text) catch e {
+    expect last.times is not none and e.line == 1
+    expect line[e.column - 1..].starts_with("times") and not line[e.column..].contains(",")
+    return
+  }
+
+  given = List.filled_by(5 * answers.size, _ => script.answer("a").after)
+  for at, answer in answers {
+    if at < earlier.size or answer.times is not none {
+      expect given.count(after => after == at) == (answer.times else 1)
+    }
+  }
+}
