@@ -6,8 +6,6 @@ SPEC.md is a brief. Where it can be read two ways, the program takes the more ca
 - **Is an optional group's rollback in time if its last undo answers at the very moment of an outer
   limit?** Taken as yes only if the rollback has nothing more to go through. If it still has to pass
   over an action, even one that says `undo nothing`, the limit comes first and the outer group fails.
-- **What does `times` mean on a step's last answer?** Taken as nothing, since that answer repeats. So
-  `a: fail times 2` fails for ever, with no warning. It could be refused, or be followed by `ok`.
 - **Should a rehearsal have a size limit?** Taken as no. Each attempt takes about 500 bytes until the
   report is printed, so `retry 999999999` with no `limit`, on a step that always fails, would run out
   of memory. The retries of nested groups multiply.
@@ -24,6 +22,7 @@ SPEC.md is a brief. Where it can be read two ways, the program takes the more ca
 9. The exit code is 0 or 1 only if nothing needs a person, and 0 only if the workflow completed.
 10. Once a step has timed out, no action starts in the nearest optional group around it, or if
     there's none, in the workflow.
+11. A script is either rehearsed as it's written or refused. No `times` in it is ignored.
 
 So an action that can't be undone holds back those before it, and a step that timed out is neither
 retried nor undone. An action that says `undo nothing` is never in effect, so it holds nothing back

@@ -98,7 +98,7 @@ finish and be undone cleanly. If a step never answers and nothing times it out, 
 
 ## Scripts
 Each line names a step or an undo step, and gives the answers to its attempts in order. The last
-answer repeats for ever, even if it says `times`, and a step that isn't named answers `ok`.
+answer repeats for ever, so `times` on it is refused. A step that isn't named answers `ok`.
 
     charge_card: fail "gateway busy" after 2s times 2, ok
     deploy_site: ok after 3m

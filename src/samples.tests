@@ -138,7 +138,8 @@ fn Sample.add_call(edit self, edit rng: Rng, name: Str, is_hasty: Bool) -> Call 
 // Gives the step a line in the script, and returns its answers one by one.
 fn Sample.add_cues(edit self, edit rng: Rng, name: Str, takes: Int) -> List<Cue> {
   var cues = List<Cue>(), written = List<Text>()
-  for _ in 0..=rng.below(3) {
+  last = rng.below(3)
+  for at in 0..=last {
     word: Text = match rng.below(50) {
       0 => "hang"
       1..=11 => "fail"
@@ -152,7 +153,7 @@ fn Sample.add_cues(edit self, edit rng: Rng, name: Str, takes: Int) -> List<Cue>
 
     var answer = "{word}"
     if word != "hang" and cue.after != takes { answer.add(" after {cue.after}ms") }
-    if times > 1 { answer.add(" times {times}") }
+    if times > 1 and at < last { answer.add(" times {times}") }
     written.push(answer)
   }
 

@@ -11,7 +11,7 @@ pub data Answer { reply: Reply, after: Millis? = none }
 data Repeat { answer: Answer, times: Int }
 
 // The answers that a step has yet to give. The last one is never used up.
-data Cue { repeats: Deque<Repeat>, was_asked: Bool = false }
+data Cue { repeats: Deque<Repeat>, last: Answer, was_asked: Bool = false }
 
 pub type Script { cues: Map<Text, Cue> }
 
@@ -22,12 +22,11 @@ pub fn Script.new() -> Script { Script { cues: Map() } }
 pub fn Script.answer(edit self, step: Str) -> Answer {
   edit cue = @cues.get(step) else return Answer { reply: :ok }
   cue.was_asked = true
-  answer = cue.repeats[0].answer
-  if cue.repeats.size > 1 {
-    cue.repeats[0].times -= 1
-    if cue.repeats[0].times == 0 { _ = cue.repeats.pop_front() }
-  }
+  if cue.repeats.is_empty() { return cue.last }
 
+  answer = cue.repeats[0].answer
+  cue.repeats[0].times -= 1
+  if cue.repeats[0].times == 0 { _ = cue.repeats.pop_front() }
   answer
 }
 
@@ -53,14 +52,27 @@ pub fn parse(text: Str, flow: Workflow) -> Script {
     }
 
     if not input.eat_symbol(":") { fail input.expected("`:`") }
-
-    var repeats = Deque<Repeat>()
-    repeats.push_back(parse_repeat(edit input))
-    while input.eat_symbol(",") { repeats.push_back(parse_repeat(edit input)) }
-    cues[step] = Cue { repeats }
+    cues[step] = parse_cue(edit input)
   }
 
   Script { cues }
+}
+
+fn parse_cue(edit input: Reader) -> Cue {
+  var repeats = Deque<Repeat>()
+  loop {
+    (repeat, times_mark) = parse_repeat(edit input)
+    if input.eat_symbol(",") {
+      repeats.push_back(repeat)
+    } else if times_mark is some(mark) {
+      fail input.error_at(
+        mark,
+        "the last answer repeats for ever, so remove `times` or add another answer after it",
+      )
+    } else {
+      return Cue { repeats, last: repeat.answer }
+    }
+  }
 }
 
 fn parse_reply(edit input: Reader) -> Reply {
@@ -70,9 +82,10 @@ fn parse_reply(edit input: Reader) -> Reply {
   fail input.expected("`ok`, `fail` or `hang`")
 }
 
-fn parse_repeat(edit input: Reader) -> Repeat {
+// Also returns where the word `times` is, if it's written.
+fn parse_repeat(edit input: Reader) -> (Repeat, Size?) {
   var repeat = Repeat { answer: Answer { reply: parse_reply(edit input) }, times: 1 }
-  var given = Set<Text>()
+  var given = Set<Text>(), times_mark: Size? = none
   loop {
     mark = input.mark()
     if input.eat_setting("after", edit given) {
@@ -80,8 +93,9 @@ fn parse_repeat(edit input: Reader) -> Repeat {
       repeat.answer.after = input.span()
     } else if input.eat_setting("times", edit given) {
       repeat.times = input.number(least: 1)
+      times_mark = mark
     } else {
-      return repeat
+      return (repeat, times_mark)
     }
   }
 }
