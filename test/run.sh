@@ -48,3 +48,38 @@ expect_result deep last-fails 1 "w $clean"
 echo 'workflow w { do last retry 100000 wait 1h undo nothing }' > stubborn
 expect_result stubborn last-fails 1 "w $clean"
 [ "$(grep -c ' FAILED' out)" = 100001 ]
+
+# Expects a rehearsal to be refused as too long, at a line of this step or group.
+expect_too_long() {
+  code=0
+  "$PROGRAM" "$1" "$2" > out 2> err || code=$?
+  message="rehearse: the rehearsal is too long: \`$3\` would take its timeline past 1,000,000 lines"
+  if [ "$code" != 2 ] || [ -s out ] || [ "$(cat err)" != "$message" ]; then
+    echo "$1 with $2: expected 2 and '$message', but got $code and '$(cat err)'"
+    exit 1
+  fi
+}
+
+# Counts the lines between the heading of the last report's timeline and the blank line after it.
+timeline_size() { sed '1d; /^$/,$d' out | wc -l; }
+
+echo 'workflow w { do last retry 499998 undo u }' > just-under
+expect_result just-under last-fails 1 "w $clean"
+[ "$(timeline_size)" -eq 999999 ]
+
+echo 'last: fail times 499999, ok' > last-recovers
+echo 'workflow w { do last retry 999999999 undo u }' > endless
+expect_result endless last-recovers 0 "w completed"
+[ "$(timeline_size)" -eq 1000000 ]
+
+echo 'workflow w { do last retry 499999 undo u }' > just-over
+expect_too_long just-over last-fails w
+expect_too_long endless last-fails last
+
+# Line 1,000,001 is the one that says that `a` is waiting to retry its undo.
+echo 'workflow w { do a undo ua retry 999999999 wait 1m do b undo ub }' > endless-undo
+echo 'b: fail  ua: fail' > undo-fails
+expect_too_long endless-undo undo-fails a
+
+echo 'workflow w retry 999999999 { scope s limit 0s { do last undo u } }' > endless-group
+expect_too_long endless-group last-fails s
