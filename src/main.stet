@@ -50,6 +50,9 @@ fn run(options: Options) -> Verdict {
     }
   }
 
+  // Its timeline, which has a line for each entry, is never longer than README.md says.
+  claim every engine.rehearse returned rehearsal { rehearsal.ledger.entries.size <= 1_000_000 }
+
   flow = load(options.workflow.text(), options.workflow.path(), parser.parse)
   answers = match options.script {
     some(file) => load(file.text(), file.path(), text => script.parse(text, flow))
