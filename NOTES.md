@@ -6,9 +6,6 @@ SPEC.md is a brief. Where it can be read two ways, the program takes the more ca
 - **Is an optional group's rollback in time if its last undo answers at the very moment of an outer
   limit?** Taken as yes only if the rollback has nothing more to go through. If it still has to pass
   over an action, even one that says `undo nothing`, the limit comes first and the outer group fails.
-- **Should a rehearsal have a size limit?** Taken as no. Each attempt takes about 500 bytes until the
-  report is printed, so `retry 999999999` with no `limit`, on a step that always fails, would run out
-  of memory. The retries of nested groups multiply.
 
 ## Rules that must always hold
 1. Only an action that completed is undone.
@@ -23,6 +20,7 @@ SPEC.md is a brief. Where it can be read two ways, the program takes the more ca
 10. Once a step has timed out, no action starts in the nearest optional group around it, or if
     there's none, in the workflow.
 11. A script is either rehearsed as it's written or refused. No `times` in it is ignored.
+12. No number of retries makes a rehearsal run out of memory, and a report is never cut short.
 
 So an action that can't be undone holds back those before it, and a step that timed out is neither
 retried nor undone. An action that says `undo nothing` is never in effect, so it holds nothing back
@@ -55,6 +53,8 @@ and isn't listed, even if it timed out.
 - An optional group that's stopped by a failure outside it doesn't roll itself back. It's resumed or
   undone with the group around it. But if a step of its own has timed out, it's rolled back at the
   moment when it would have been resumed.
+- A rehearsal that's too long is refused by the name that its first line too many would have had.
+  For a line such as "waiting 1m to retry its undo", that's the action's name.
 - A stuck workflow lists everything that's in effect as left behind.
 - A rehearsal that would outlast the clock, about 292 million years, is refused with exit code 2.
   So is one in which a limit, a wait or an answer falls due after that, even if it would be cut short.

@@ -11,6 +11,9 @@ With no script, every step answers `ok`, which may still come too late for a tim
 The exit code is 0 if the workflow completed, 1 if it was cleanly rolled back, 2 if it couldn't be
 rehearsed, and 3 if it needs a person's attention.
 
+A timeline may have at most 1,000,000 lines, not counting its heading. A rehearsal that would have
+more is refused as too long, with no report. A large `retry` isn't an error in itself.
+
 The first of those rehearsals runs this workflow:
 
     workflow order {

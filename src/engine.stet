@@ -1,10 +1,15 @@
 // Runs a workflow against a script. This decides when to try each step, and the ledger decides
 // whether it may be tried.
 import ./agenda { Agenda, ClockOverflow }
-import ./ledger { Entry, Ledger, Move, Side }
+import ./ledger { Entry, Event, Ledger, Move, Side }
 import ./script { Script }
 import ./spans { Millis }
 import ./workflow { Node, Retry, Workflow, root }
+
+pub const max_timeline_lines = 1_000_000
+
+// The timeline would have too many lines. `name` is the step or group of the first line too many.
+pub data TooLong { name: Text }
 
 // A workflow is stuck if it's still waiting for a step that will never answer.
 pub type Ending = completed | rolled_back | stuck
@@ -47,8 +52,10 @@ type Engine {
   ledger: Ledger,
   agenda: Agenda,
   progress: List<Progress>,
+  max_lines: Size,
 }
   claim workflow.describes(@ledger.roles, @flow.nodes)
+  claim @ledger.entries.size <= @max_lines
 
 // Whether, each time an action's undo starts, every attempt at an action that follows it in the
 // workflow, and that has something to undo, has failed or been undone.
@@ -68,10 +75,15 @@ spec fn undoes_in_order(nodes: [Node], entries: [Entry]) -> Bool {
   }
 }
 
-pub fn rehearse(flow: Workflow, take script: Script) -> Rehearsal {
+pub fn rehearse(
+  flow: Workflow,
+  take script: Script,
+  max_lines: Size = max_timeline_lines,
+) -> Rehearsal {
   claim if succeeds { workflow.describes(result.ledger.roles, flow.nodes) }
   claim if succeeds { undoes_in_order(flow.nodes, result.ledger.entries) }
   claim if succeeds { result.is_borne_out(flow) }
+  claim if succeeds { result.ledger.entries.size <= max_lines }
 
   var engine = Engine {
     flow,
@@ -79,6 +91,7 @@ pub fn rehearse(flow: Workflow, take script: Script) -> Rehearsal {
     ledger: Ledger(flow.roles()),
     agenda: Agenda(),
     progress: List.filled(flow.nodes.size, Progress {}),
+    max_lines,
   }
 
   engine.begin(root, :forward)
@@ -147,14 +160,21 @@ fn Engine.side(self, node: Size) -> Side {
   side
 }
 
-fn Engine.record(edit self, node: Size, move: Move, detail: Str) -> Bool {
-  event = ledger.Event.step(@side(node), move)
+// Adds a line to the timeline. Returns false if the ledger refuses it.
+fn Engine.add_line(edit self, node: Size, event: Event, detail: Str) -> Bool {
+  if @ledger.entries.size >= @max_lines {
+    if not @ledger.allows(node, event) { return false }
+    fail TooLong { name: @flow.subject(node, event) }
+  }
+
   @ledger.record(Entry { at: @agenda.now, node, event, detail })
 }
 
-fn Engine.remark(edit self, node: Size, detail: Str) {
-  _ = @ledger.record(Entry { at: @agenda.now, node, event: :remark, detail })
+fn Engine.record(edit self, node: Size, move: Move, detail: Str) -> Bool {
+  @add_line(node, :step(@side(node), move), detail)
 }
+
+fn Engine.remark(edit self, node: Size, detail: Str) { _ = @add_line(node, :remark, detail) }
 
 fn Engine.begin(edit self, node: Size, side: Side) {
   doubtful_step = if side == :forward { @progress[node].doubtful_step.take() } else { none }

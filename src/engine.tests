@@ -124,6 +124,11 @@ test "so is a limit beyond the clock's end, even if it wouldn't be reached" {
   expect starts(body, "") fails ClockOverflow {}
 }
 
+test "a large retry isn't an error in itself" {
+  expect starts("do a retry 999999999 undo A", "a: fail times 2, ok")
+    == "0s a, 1s a, 2s a: completed"
+}
+
 test "a scope's retry resumes at the step that failed" {
   body = `do a undo A  scope s retry 1 wait 10s { do b undo B  do c retry 1 undo C }`
   expect starts(body, "c: fail times 3, ok") == "0s a, 1s b, 2s c, 3s c, 14s c, 15s c: completed"

@@ -45,7 +45,7 @@ fn load<T: Owned>(name: Str, path: Path?, parse: fn(Str) -> T fails scan.ParseEr
 fn run(options: Options) -> Verdict {
   // What's printed is the whole report on the rehearsal that's judged, and nothing else.
   claim if succeeds {
-    any engine.rehearse(flow, _) returned rehearsal {
+    any engine.rehearse(flow, _, _) returned rehearsal {
       io.printed() == report.text(flow, rehearsal) and result == findings.verdict(rehearsal)
     }
   }
@@ -59,8 +59,14 @@ fn run(options: Options) -> Verdict {
     none => script.Script.new()
   }
 
-  rehearsal = engine.rehearse(flow, answers) catch agenda.ClockOverflow {} {
-    fail Trouble { message: "the rehearsal would outlast the clock's 292 million years" }
+  rehearsal = engine.rehearse(flow, answers) catch e {
+    message: Text = match e {
+      agenda.ClockOverflow(_) => "the rehearsal would outlast the clock's 292 million years"
+      engine.TooLong(line) => "the rehearsal is too long: `{line.name}` would take its timeline "
+        + "past {engine.max_timeline_lines.with_commas()} lines"
+    }
+
+    fail Trouble { message }
   }
 
   io.with_stdout(add => add(report.text(flow, rehearsal))) catch e {

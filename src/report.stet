@@ -67,12 +67,13 @@ fn timeline(flow: Workflow, entries: [Entry]) -> Text {
 
 fn timeline_row(flow: Workflow, entry: Entry) -> List<Text> {
   time = spans.text(entry.at)
-  :step(side, move) = entry.event else return [time, flow.name(entry.node), entry.detail]
+  name = flow.subject(entry.node, entry.event)
+  :step(side, move) = entry.event else return [time, name, entry.detail]
 
   var happened = "{verb(side, move)}"
   if side == :undo { happened.add(" {flow.name(entry.node)}") }
   if not entry.detail.is_empty() { happened.add(" ({entry.detail})") }
-  [time, flow.step(entry.node, side).name, happened]
+  [time, name, happened]
 }
 
 fn leftovers(flow: Workflow, record: Ledger, left: [Size]) -> Text {

@@ -1,4 +1,5 @@
 // Checks the rules in NOTES.md against the reports that random workflows print.
+import ./engine { TooLong }
 import ./samples { Call, Line, Sample, Style }
 
 type State = untried | running | succeeded | failed | timed_out
@@ -263,4 +264,14 @@ test "so do a thousand more, which between them end in every way and give every 
 test "and two thousand in which many steps fail or time out" {
   set_time_limit(120s)
   for seed in 0..2000 { _ = audit(seed, :troubled) }
+}
+
+test "a rehearsal is reported in full, or refused at its first line too many" (seed: Int) {
+  sample = Sample(seed, each(Style.tangled, Style.troubled))
+  printed = sample.report()
+  lines = samples.timeline(printed)
+  expect sample.report(max_lines: lines.size) == printed
+  for max_lines, line in lines {
+    expect sample.report(max_lines) fails TooLong { name: line.name }
+  }
 }

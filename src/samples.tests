@@ -174,10 +174,10 @@ fn Sample.add_retries(edit self, edit rng: Rng, chance_of_none: F64) -> Retries 
 }
 
 // Returns what the program prints for this sample.
-pub fn Sample.report(self) -> Text {
+pub fn Sample.report(self, max_lines: Size = engine.max_timeline_lines) -> Text {
   flow = parser.parse(@workflow)
   answers = @script.map(((step, answers)) => "{step}: {answers}").join("\n")
-  report.text(flow, engine.rehearse(flow, script.parse(answers, flow)))
+  report.text(flow, engine.rehearse(flow, script.parse(answers, flow), max_lines))
 }
 
 // Returns the lines under one of a report's titles, with one space between words.

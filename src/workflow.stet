@@ -1,7 +1,7 @@
 // A workflow, as a tree of groups and actions.
 part proofs/workflow
 
-import ./ledger { Role, Side }
+import ./ledger { Event, Role, Side }
 import ./spans { Millis }
 
 // There may be `count` more attempts after the first. Each wait is `backoff` times the one before.
@@ -139,6 +139,11 @@ pub fn Workflow.name(self, node: Size) -> Str {
     :action(action) => action.forward.name
     :group(group) => group.name
   }
+}
+
+// Returns the name of the step or group that a line of the timeline is about.
+pub fn Workflow.subject(self, node: Size, event: Event) -> Str {
+  if event is :step(side, _) { @step(node, side).name } else { @name(node) }
 }
 
 pub fn Workflow.step_names(self) -> Set<Text> {
