@@ -60,3 +60,15 @@ test "alarms ring by time, kind and node, unless they've been moved or canceled"
   expect agenda.ring_next() is none and agenda.now == 5
   expect agenda.set(0, :wake, Int.max_value()) fails ClockOverflow {}
 }
+
+test "a limit that's set and canceled at each retry doesn't pile up" {
+  var agenda = Agenda()
+  for _ in 0..1000 {
+    agenda.set(1, :limit, 86_400_000)
+    agenda.set(2, :answer, 1000)
+    _ = agenda.ring_next()
+    agenda.cancel(1, :limit)
+  }
+
+  expect agenda.queue.size <= 4
+}
