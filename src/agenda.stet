@@ -25,6 +25,9 @@ pub fn Agenda.new() -> Agenda { Agenda { now: 0, due: Map(), queue: Heap() } }
 
 // Sets an alarm, or moves it if it's already set.
 pub fn Agenda.set(edit self, node: Size, alarm: Alarm, delay: Millis) {
+  // Only this adds to the queue, so its size depends on the workflow's, and not on the retries.
+  claim if succeeds { @queue.size <= 2 * @due.size }
+
   at = @now.checked_add(delay) else fail ClockOverflow {}
   @due[(node, alarm)] = at
   @queue.push(Booking { at, alarm, node }, rings_before)
