@@ -21,6 +21,11 @@ fn rings_before(a: Booking, b: Booking) -> Bool {
   (a.at, Int(a.alarm), a.node) < (b.at, Int(b.alarm), b.node)
 }
 
+// Returns a queue with just the alarms that are set.
+fn bookings(due: Map<(Size, Alarm), Millis>) -> Heap<Booking> {
+  Heap.of(due.map((key, at) => Booking { at, alarm: key.1, node: key.0 }), rings_before)
+}
+
 pub fn Agenda.new() -> Agenda { Agenda { now: 0, due: Map(), queue: Heap() } }
 
 // Sets an alarm, or moves it if it's already set.
@@ -31,6 +36,7 @@ pub fn Agenda.set(edit self, node: Size, alarm: Alarm, delay: Millis) {
   at = @now.checked_add(delay) else fail ClockOverflow {}
   @due[(node, alarm)] = at
   @queue.push(Booking { at, alarm, node }, rings_before)
+  if @queue.size > 2 * @due.size { @queue = bookings(@due) }
 }
 
 pub fn Agenda.is_set(self, node: Size, alarm: Alarm) -> Bool { @due.has((node, alarm)) }
