@@ -1,4 +1,6 @@
 // These tests run the real main on a simulated machine.
+import system { FakeDisk, FakeEnv }
+import tasks
 import server/scenarios { CommandResult, run_command, write_file }
 
 const shop = """
@@ -134,4 +136,34 @@ test "`times` on a step's last answer is refused" with scenarios {
     write_file("s", "pay: fail times 2, ok\nrefund: fail, ok times 1\n")
     expect run_command("w s") == refusal("s:2:18: {message}")
   })
+}
+
+// Standard output that keeps nothing but its size.
+shared type Drain { size: Int = 0 }
+
+Drain is Stdout {
+  fn write(edit self, data: [u8]) { @size += data.size }
+  fn flush(self) -> Stdout.flush { :done }
+  fn write_unbuffered(self, _data: [u8], _more_ms: Int) -> Stdout.write_unbuffered {
+    panic("a report is buffered")
+  }
+}
+
+// Puts 20 KB of text wherever the workflow or the script says LONG, and expects a report of over
+// 16 MB to be printed with 4 MB of memory.
+fn expect_little_memory(flow: Str, answers: Str, code: u8) {
+  long = "x".repeat(20_000)
+  var disk = FakeDisk.new()
+  disk.write_file("w", flow.replace("LONG", long))
+  disk.write_file("s", answers.replace("LONG", long))
+  with Fs, Disk, FileInfo, FileControl = edit disk,
+      Env = FakeEnv { arguments: ["w", "s"] },
+      Stdout = Drain {} {
+    expect tasks.isolated(limits: tasks.Limits { memory: 4 << 20 }, () => main()) == code
+    expect Stdout.size > 16 << 20
+  }
+}
+
+test "a long reason isn't kept once for each retry" {
+  expect_little_memory(`workflow w { do a retry 1000 undo ua }`, `a: fail "LONG"`, 1)
 }
