@@ -167,3 +167,19 @@ fn expect_little_memory(flow: Str, answers: Str, code: u8) {
 test "a long reason isn't kept once for each retry" {
   expect_little_memory(`workflow w { do a retry 1000 undo ua }`, `a: fail "LONG"`, 1)
 }
+
+// Each kind of line that a retry repeats, with the long text in each place that it can come from.
+test "nor is any other text, whichever lines repeat it" {
+  stopped = `do a takes 0s undo ua  scope o optional { do LONG timeout 5s undo nothing }`
+  (body, answers, code) = each(
+    ("do LONG retry 500 wait 1s undo ua", "LONG: fail", 1),
+    ("do LONG undo nothing  do a retry 500 undo ua", "a: fail", 1),
+    ("do a undo ua retry 500  do b undo ub", `b: fail  ua: fail "LONG"`, 3),
+    ("do a undo LONG retry 500  do b undo ub", "b: fail  LONG: fail", 3),
+    ("do LONG undo ua retry 500 wait 1s  do b undo ub", "b: fail  ua: fail", 3),
+    ("scope s retry 500 wait 1s \{ scope LONG limit 0s \{ do a undo ua } }", "", 1),
+    ("parallel p retry 500 \{ {stopped} }", "a: fail after 1s, fail  LONG: hang", 1),
+  )
+
+  expect_little_memory("workflow w \{ {body} }", answers, u8(code))
+}
