@@ -53,6 +53,9 @@ type Engine {
   agenda: Agenda,
   progress: List<Progress>,
   max_lines: Size,
+
+  // Lines that say the same share their text, since each retry may repeat a long name or reason.
+  details: Map<Text, Frozen<Text>> = Map(),
 }
   claim workflow.describes(@ledger.roles, @flow.nodes)
   claim @ledger.entries.size <= @max_lines
@@ -167,7 +170,8 @@ fn Engine.add_line(edit self, node: Size, event: Event, detail: Str) -> Bool {
     fail TooLong { name: @flow.subject(node, event) }
   }
 
-  @ledger.record(Entry { at: @agenda.now, node, event, detail })
+  kept = @details.get_or_insert_by(detail, () => Frozen.of(detail))
+  @ledger.record(Entry { at: @agenda.now, node, event, detail: kept })
 }
 
 fn Engine.record(edit self, node: Size, move: Move, detail: Str) -> Bool {

@@ -13,7 +13,7 @@ pub type Move = started | succeeded | failed | unanswered
 pub type Event = step(Side, Move) | remark
 
 // `at` is in milliseconds. `node` is the position of an action or a group in the workflow's text.
-pub data Entry { at: Int, node: Size, event: Event, detail: Text = "" }
+pub data Entry { at: Int, node: Size, event: Event, detail: Frozen<Text> = Frozen.of("") }
 
 // What the rules need to know about a node. `rank` is the position that it would have if the
 // branches of every parallel group were written in the opposite order.

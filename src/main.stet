@@ -6,9 +6,11 @@ import system
 import ./agenda
 import ./engine
 import ./findings { Verdict }
+import ./ledger { Ledger }
 import ./parser
 import ./report
 import ./script
+import ./workflow { Workflow }
 
 // Runs a workflow on a pretend clock against a script of successes and failures, and shows what
 // gets undone and what is left behind. Exits with 0 if the workflow completed, 1 if it was cleanly
@@ -42,11 +44,22 @@ fn load<T: Owned>(name: Str, path: Path?, parse: fn(Str) -> T fails scan.ParseEr
   }
 }
 
+spec fn wording(pieces: [report.Piece], flow: Workflow, record: Ledger) -> [u8] {
+  pieces.flat_map(piece => piece.text(flow, record).bytes)
+}
+
+fn print(pieces: [report.Piece], flow: Workflow, record: Ledger) {
+  claim if succeeds { io.printed() == wording(pieces, flow, record) }
+
+  io.with_stdout(add => for piece in pieces { add(piece.text(flow, record)) })
+}
+
 fn run(options: Options) -> Verdict {
   // What's printed is the whole report on the rehearsal that's judged, and nothing else.
   claim if succeeds {
     any engine.rehearse(flow, _, _) returned rehearsal {
-      io.printed() == report.text(flow, rehearsal) and result == findings.verdict(rehearsal)
+      io.printed() == wording(report.pieces(flow, rehearsal), flow, rehearsal.ledger)
+        and result == findings.verdict(rehearsal)
     }
   }
 
@@ -69,7 +82,7 @@ fn run(options: Options) -> Verdict {
     fail Trouble { message }
   }
 
-  io.with_stdout(add => add(report.text(flow, rehearsal))) catch e {
+  print(report.pieces(flow, rehearsal), flow, rehearsal.ledger) catch e {
     fail Trouble { message: "the report is incomplete: {e.unquoted()}" }
   }
 

@@ -2,7 +2,7 @@
 import unicode
 import ./engine { Rehearsal }
 import ./findings { Verdict }
-import ./ledger { Entry, Ledger, Move, Side }
+import ./ledger { Entry, Event, Ledger, Move, Side }
 import ./spans
 import ./workflow { Workflow }
 
@@ -26,15 +26,37 @@ table verb(side: Side, move: Move) -> Str {
   :undo    | :unanswered => "TIMED OUT undoing"
 }
 
-pub fn text(flow: Workflow, rehearsal: Rehearsal) -> Text {
+// The widths of a timeline's first two columns.
+pub data Widths { time: Size = 0, name: Size = 0 }
+
+// A report can be far larger than the rehearsal, since a long name widens every line. So it's
+// printed a piece at a time, and a timeline's line is only worded when its turn comes.
+pub type Piece = words(Text) | line(entry: Size, Widths)
+
+pub fn pieces(flow: Workflow, rehearsal: Rehearsal) -> List<Piece> {
+  record = rehearsal.ledger
+  var report = List<Piece>()
+  add_timeline(edit report, "Timeline", flow, record, _ => true)
+  add_timeline(edit report, "Undo steps taken", flow, record, event => {
+    event is :step(:undo, move) and move != :started
+  })
+
+  report.push(:words(conclusion(flow, rehearsal)))
+  report
+}
+
+pub fn Piece.text(self, flow: Workflow, record: Ledger) -> Text {
+  match self {
+    :words(words) => words
+    :line(at, widths) => timeline_line(flow, record.entries[at], widths)
+  }
+}
+
+// Returns all that comes after the timelines, whose size doesn't depend on the retries.
+fn conclusion(flow: Workflow, rehearsal: Rehearsal) -> Text {
   record = rehearsal.ledger
   left = findings.left_behind(rehearsal)
-  undo_steps =
-    record.entries.filter(entry => entry.event is :step(:undo, move) and move != :started)
-
-  var report = section("Timeline", timeline(flow, record.entries))
-  report += section("Undo steps taken", timeline(flow, undo_steps))
-  report += section("Left behind", leftovers(flow, record, left))
+  var report = section("Left behind", leftovers(flow, record, left))
   report += section("Needs attention", concerns(flow, record, left))
   dropped = dropped_groups(flow, rehearsal)
   if not dropped.is_empty() { report += section("Completed without", dropped.join("\n")) }
@@ -61,19 +83,43 @@ fn section(title: Str, body: Str) -> Text {
   written + "\n"
 }
 
-fn timeline(flow: Workflow, entries: [Entry]) -> Text {
-  unicode.format_table(entries.map(entry => timeline_row(flow, entry)), [:right])
+// Adds a section with a line for each entry whose event is wanted.
+fn add_timeline(
+  edit report: List<Piece>,
+  title: Str,
+  flow: Workflow,
+  record: Ledger,
+  is_wanted: fn(Event) -> Bool,
+) {
+  var shown = List<Size>(), widths = Widths {}
+  for at, entry in record.entries {
+    if not is_wanted(entry.event) { continue }
+    shown.push(at)
+    widths.time = max(widths.time, spans.text(entry.at).size)
+    widths.name = max(widths.name, flow.subject(entry.node, entry.event).size)
+  }
+
+  if shown.is_empty() { return report.push(:words(section(title, ""))) }
+  report.push(:words("{title}\n"))
+  for at in shown { report.push(:line(at, widths)) }
+  report.push(:words("\n"))
 }
 
-fn timeline_row(flow: Workflow, entry: Entry) -> List<Text> {
-  time = spans.text(entry.at)
-  name = flow.subject(entry.node, entry.event)
-  :step(side, move) = entry.event else return [time, name, entry.detail]
+// Times and names are ASCII, so their sizes are their widths.
+fn timeline_line(flow: Workflow, entry: Entry, widths: Widths) -> Text {
+  time = spans.text(entry.at).pad_start(widths.time)
+  name = flow.subject(entry.node, entry.event).pad_end(widths.name)
+  "  {time}  {name}  {happening(flow, entry)}\n"
+}
+
+fn happening(flow: Workflow, entry: Entry) -> Text {
+  detail = entry.detail.value
+  :step(side, move) = entry.event else return detail
 
   var happened = "{verb(side, move)}"
   if side == :undo { happened.add(" {flow.name(entry.node)}") }
-  if not entry.detail.is_empty() { happened.add(" ({entry.detail})") }
-  [time, name, happened]
+  if not detail.is_empty() { happened.add(" ({detail})") }
+  happened
 }
 
 fn leftovers(flow: Workflow, record: Ledger, left: [Size]) -> Text {

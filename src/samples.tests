@@ -177,7 +177,8 @@ fn Sample.add_retries(edit self, edit rng: Rng, chance_of_none: F64) -> Retries 
 pub fn Sample.report(self, max_lines: Size = engine.max_timeline_lines) -> Text {
   flow = parser.parse(@workflow)
   answers = @script.map(((step, answers)) => "{step}: {answers}").join("\n")
-  report.text(flow, engine.rehearse(flow, script.parse(answers, flow), max_lines))
+  rehearsal = engine.rehearse(flow, script.parse(answers, flow), max_lines)
+  report.pieces(flow, rehearsal).map(piece => piece.text(flow, rehearsal.ledger)).join("")
 }
 
 // Returns the lines under one of a report's titles, with one space between words.
