@@ -229,12 +229,13 @@ test "an outer limit lets an optional group's rollback finish" {
     == "0s a, 1s b, 2s c, 3s B, 1m3s A: rolled_back"
 }
 
-test "at the very moment of an outer limit, a rollback is in time only if nothing is left of it" {
+test "at the very moment of an outer limit, a rollback is in time if no undo step is left" {
   expect starts(`scope o optional { do a undo A  do b undo B }`, "b: fail", "limit 3s")
     == "0s a, 1s b, 2s A: completed"
 
   body = `scope o optional { do check undo nothing  do a undo A  do b undo B }`
-  expect starts(body, "b: fail", "limit 4s") == "0s check, 1s a, 2s b, 3s A: rolled_back"
+  expect starts(body, "b: fail", "limit 3s999ms") == "0s check, 1s a, 2s b, 3s A: rolled_back"
+  expect starts(body, "b: fail", "limit 4s") == "0s check, 1s a, 2s b, 3s A: completed"
   expect starts(body, "b: fail", "limit 4s1ms") == "0s check, 1s a, 2s b, 3s A: completed"
 }
 

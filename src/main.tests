@@ -138,6 +138,133 @@ test "`times` on a step's last answer is refused" with scenarios {
   })
 }
 
+fn expect_exact_report(flow: Str, answers: Str, exit_code: u8, stdout: Str) {
+  with_tool(() => {
+    write_file("w", flow)
+    expect run_command("w -", input: answers) == CommandResult { exit_code, stdout }
+  })
+}
+
+test "a rollback whose last undo answers at the very moment of a limit is in time" with scenarios {
+  flow = `
+    workflow w limit 5s {
+      do pay undo refund
+      scope gift optional { do check undo nothing  do pack undo unpack  do ship undo recall }
+    }
+    `
+
+  expected = """
+    Timeline
+      0s  pay     started
+      1s  pay     succeeded
+      1s  check   started
+      2s  check   succeeded
+      2s  pack    started
+      3s  pack    succeeded
+      3s  ship    started
+      4s  ship    FAILED
+      4s  gift    failed, but is optional, so it alone is rolled back
+      4s  unpack  started to undo pack
+      5s  unpack  undid pack
+
+    Undo steps taken
+      5s  unpack  undid pack
+
+    Left behind
+      nothing
+
+    Needs attention
+      nothing
+
+    Completed without
+      gift
+
+    Result: w completed.
+
+    """
+
+  expect_exact_report(flow, "ship: fail", 0, expected)
+}
+
+test "so is one that begins at that moment, and has nothing to undo" with scenarios {
+  flow = `
+    workflow w limit 2s {
+      do pay undo refund
+      scope gift optional {
+        do pack undo unpack
+        parallel send { do ship undo recall  do mail undo manually }
+      }
+    }
+    `
+
+  expected = """
+    Timeline
+      0s  pay   started
+      1s  pay   succeeded
+      1s  pack  started
+      2s  pack  FAILED
+      2s  gift  failed, but is optional, so it alone is rolled back
+
+    Undo steps taken
+      nothing
+
+    Left behind
+      nothing
+
+    Needs attention
+      nothing
+
+    Completed without
+      gift
+
+    Result: w completed.
+
+    """
+
+  expect_exact_report(flow, "pack: fail", 0, expected)
+}
+
+test "but an undo step starts after that moment's limits, even if it takes no time" with scenarios {
+  flow = `
+    workflow w limit 3s {
+      do pay undo refund
+      scope gift optional { do pack undo unpack takes 0s  do ship undo recall }
+    }
+    `
+
+  expected = """
+    Timeline
+      0s  pay     started
+      1s  pay     succeeded
+      1s  pack    started
+      2s  pack    succeeded
+      2s  ship    started
+      3s  ship    FAILED
+      3s  gift    failed, but is optional, so it alone is rolled back
+      3s  w       REACHED ITS LIMIT of 3s
+      3s  unpack  started to undo pack
+      3s  unpack  undid pack
+      3s  w       failed, so it's rolled back
+      3s  refund  started to undo pay
+      4s  refund  undid pay
+
+    Undo steps taken
+      3s  unpack  undid pack
+      4s  refund  undid pay
+
+    Left behind
+      nothing
+
+    Needs attention
+      nothing
+
+    Result: w failed, and was cleanly rolled back.
+
+    """
+
+  expect_exact_report(flow, "ship: fail", 1, expected)
+}
+
 // Standard output that keeps nothing but its size.
 shared type Drain { size: Int = 0 }
 
