@@ -5,7 +5,7 @@ import ./samples { Call, Part, Retries, Sample, Style }
 import ./spans
 
 // Within one millisecond, what's due goes in this order, and then in the order written.
-type Turn = answer | limit | cutoff | start
+type Turn = answer | pass | limit | cutoff | start
 
 // Something can be due only because a later turn has been taken, as when a step that takes no time
 // starts, and then answers. It comes right after its cause, so `turns` begins with such causes.
@@ -193,38 +193,42 @@ fn Model.run_children(edit self, part: Part, from: Instant, outer: Bounds) -> Ru
   run
 }
 
-// Rolls a part back, and returns when that's over.
+// Rolls a part back, and returns when that's over. All but the undo steps is passing over.
 fn Model.undo(edit self, id: Size, from: Instant) -> Instant {
   if @rolled_back.has(id) { return from }
   @rolled_back.add(id)
   part = copy @sample.parts[id]
-  turn = from.then(0, :start, id)
+  turn = from.then(0, :pass, id)
   var end = turn
   for child in reverse part.children {
     end = latest(end, @undo(child, if part.is_parallel { turn } else { end }))
   }
 
+  if part.forward is none { return end.then(0, :pass, id) }
   if not part.needs_undo() or not (@done.has(id) or @timed_out.has(id)) { return end }
   is_held_back = @left_behind.any(other => @sample.follows(other, id))
   if @done.has(id) and not is_held_back and part.undo is some(call) {
-    run = @call(call, id, from, Bounds {})
+    run = @call(call, id, turn, Bounds {})
     if run.is_done { return run.end }
     end = run.end
+  } else {
+    @say(turn, "n{id} not undone")
   }
 
   @left_behind.add(id)
   end
 }
 
-// Compares every line of the timeline, except those that explain what wasn't done.
+// Compares every line of the timeline, except those on what wasn't retried or resumed. The reason
+// why an action wasn't undone is left to rules.tests.
 fn compare(seed: Int, style: Style) {
   sample = Sample(seed, style)
   var model = Model { sample }
   _ = model.run(0, Instant { ms: 0 }, Bounds {})
   model.lines.sort_with((a, b) => a.0 < b.0)
 
-  printed = samples.timeline(sample.report()).filter(line => not line.what.starts_with("not "))
-  expect (seed, printed.map(line => "{line.at} {line.name} {line.what}"))
+  printed = samples.timeline(sample.report()).filter(line => not line.what.starts_with("not re"))
+  expect (seed, printed.map(line => "{line.at} {line.name} {line.what.cut(':').0}"))
     == (seed, model.lines.map(line => line.1))
 }
 
