@@ -1,11 +1,10 @@
 # Notes
 
 ## Open questions
-SPEC.md is a brief. Where it can be read two ways, the program takes the more cautious one.
-
-- **Is an optional group's rollback in time if its last undo answers at the very moment of an outer
-  limit?** Taken as yes only if the rollback has nothing more to go through. If it still has to pass
-  over an action, even one that says `undo nothing`, the limit comes first and the outer group fails.
+- **Should a wait that's cut short end before that moment's limits?** Taken as no, since it's one of
+  the "other ties" that stay as they were. So if an optional group fails at the very moment of an
+  outer limit, while another of its branches is waiting to retry, the limit comes before its rollback
+  has begun, even if there's nothing to undo.
 
 ## Rules that must always hold
 1. Only an action that completed is undone.
@@ -21,6 +20,7 @@ SPEC.md is a brief. Where it can be read two ways, the program takes the more ca
     there's none, in the workflow.
 11. A script is either rehearsed as it's written or refused. No `times` in it is ignored.
 12. No number of retries makes a rehearsal run out of memory, and a report is never cut short.
+13. Having actions to pass over never makes an optional group's rollback late.
 
 So an action that can't be undone holds back those before it, and a step that timed out is neither
 retried nor undone. An action that says `undo nothing` is never in effect, so it holds nothing back
@@ -40,10 +40,14 @@ and isn't listed, even if it timed out.
   it names but that never ran are listed in the report.
 - A script's answers are used up across all of a step's attempts, including those after a group
   resumes.
-- At one moment, answers come first, then limits, and then new starts. So an answer at the very
-  moment of a timeout or a limit counts. Other ties go in the order that the workflow is written.
-- In such a tie, these count as starts: a group's attempt, the end of a wait that's cut short, and a
-  rollback's coming to a group or an action.
+- At one moment, answers come first, then whatever rollbacks pass over, then limits, and then new
+  starts. So an answer at the very moment of a timeout or a limit counts, and so does a rollback that
+  has no undo step left to start or to wait for. Other ties go in the order that the workflow is
+  written.
+- A rollback passes over a group by going into or out of it, and over any action for which it starts
+  no undo step, whatever the reason.
+- In a tie, these count as starts: an undo step's start, even if it takes 0s, a group's attempt, and
+  the end of a wait that's cut short.
 - A step that succeeds during a grace has completed, but its group has still failed.
 - An answer that would come after a timeout or a grace is never seen.
 - Limits don't apply to undo steps. Only their own timeouts do.

@@ -2,9 +2,11 @@
 import ./spans { Millis }
 
 // Alarms for the same moment ring in this order, and then in the order of their nodes. So an answer
-// at the very moment of a limit counts, and no step starts at the moment when it should be stopped.
+// at the very moment of a limit counts, as does a rollback with no undo step left, and no step
+// starts at the moment when it should be stopped.
 pub type Alarm =
   | answer  // an attempt at a step ends
+  | pass    // a rollback comes to a node, or comes back to a group
   | limit   // a group's time is up
   | cutoff  // a group's grace is up
   | wake    // a step or a group may begin an attempt

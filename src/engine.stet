@@ -53,6 +53,7 @@ type Engine {
   agenda: Agenda,
   progress: List<Progress>,
   max_lines: Size,
+  is_anything_left: Bool = false,  // A rollback has left an action in effect.
 
   // Lines that say the same share their text, since each retry may repeat a long name or reason.
   details: Map<Text, Frozen<Text>> = Map(),
@@ -101,6 +102,7 @@ pub fn rehearse(
   while engine.agenda.ring_next() is some((node, alarm)) {
     match alarm {
       :answer => engine.end_attempt(node)
+      :pass => engine.pass(node)
       :limit => engine.reach_limit(node)
       :cutoff => engine.cut_off(node, "cut off by {flow.name(node)}'s limit")
       :wake => engine.wake(node)
@@ -163,29 +165,27 @@ fn Engine.side(self, node: Size) -> Side {
   side
 }
 
-// Adds a line to the timeline. Returns false if the ledger refuses it.
-fn Engine.add_line(edit self, node: Size, event: Event, detail: Str) -> Bool {
-  if @ledger.entries.size >= @max_lines {
-    if not @ledger.allows(node, event) { return false }
-    fail TooLong { name: @flow.subject(node, event) }
-  }
+fn Engine.add_line(edit self, node: Size, event: Event, detail: Str) {
+  if @ledger.entries.size >= @max_lines { fail TooLong { name: @flow.subject(node, event) } }
 
   kept = @details.get_or_insert_by(detail, () => Frozen.of(detail))
-  @ledger.record(Entry { at: @agenda.now, node, event, detail: kept })
+  if not @ledger.record(Entry { at: @agenda.now, node, event, detail: kept }) {
+    panic("a step only moves as the ledger allows")
+  }
 }
 
-fn Engine.record(edit self, node: Size, move: Move, detail: Str) -> Bool {
+fn Engine.record(edit self, node: Size, move: Move, detail: Str) {
   @add_line(node, :step(@side(node), move), detail)
 }
 
-fn Engine.remark(edit self, node: Size, detail: Str) { _ = @add_line(node, :remark, detail) }
+fn Engine.remark(edit self, node: Size, detail: Str) { @add_line(node, :remark, detail) }
 
 fn Engine.begin(edit self, node: Size, side: Side) {
   doubtful_step = if side == :forward { @progress[node].doubtful_step.take() } else { none }
   if doubtful_step is some(step) { @remark(node, "not resumed: {step} may have succeeded") }
 
   @progress[node] = Progress { phase: :busy(side), doubtful_step }
-  @agenda.set(node, :wake, 0)
+  @agenda.set(node, if side == :forward { :wake } else { :pass }, 0)
   @cancel_limit(node)
   if side == :forward and @flow.limit(node) is some(limit) {
     @agenda.set(node, :limit, limit.within)
@@ -195,31 +195,41 @@ fn Engine.begin(edit self, node: Size, side: Side) {
 fn Engine.wake(edit self, node: Size) {
   if @progress[node].is_stopped or @progress[node].is_final() { return @give_up(node) }
 
-  match (@flow.nodes[node].kind is :group(_), @side(node)) {
-    (true, _) => @try_group(node)
-    (false, :forward) => @try_action(node)
-    (false, :undo) => @try_undo(node)
+  if @flow.nodes[node].kind is :group(_) { @try_group(node) } else { @start_attempt(node) }
+}
+
+// Takes a rollback into, through or out of a group, or over an action. An undo step is a new start,
+// so it waits until this moment's limits have counted.
+fn Engine.pass(edit self, node: Size) {
+  if @flow.nodes[node].kind is :group(_) {
+    @advance(node)
+  } else if @can_undo(node) {
+    @agenda.set(node, :wake, 0)
+  } else {
+    @pass_over(node)
   }
 }
 
 // Ends a node's turn, and lets its group carry on.
 fn Engine.end(edit self, node: Size, phase: Phase) {
   @progress[node].phase = phase
+  if phase == :unwound and @ledger.is_in_effect(node) { @is_anything_left = true }
   @cancel_limit(node)
   parent = @flow.nodes[node].parent else return
   @progress[parent].children_busy -= 1
-  @advance(parent)
+  if @side(parent) == :forward { @advance(parent) } else { @agenda.set(parent, :pass, 0) }
 }
 
 // Actions
 
-fn Engine.try_action(edit self, node: Size) {
-  if not @start_attempt(node) { panic("a step is only tried again after it has failed") }
+// Only what's been left behind can hold an action back, so the long search for it is seldom needed.
+fn Engine.can_undo(self, node: Size) -> Bool {
+  @flow.action(node).undo is :step(_)
+    and @ledger.latest_move(node, :forward) == :succeeded
+    and (not @is_anything_left or @ledger.blocker(node) is none)
 }
 
-fn Engine.try_undo(edit self, node: Size) {
-  if @flow.action(node).undo is :step(_) and @start_attempt(node) { return }
-
+fn Engine.pass_over(edit self, node: Size) {
   if @ledger.is_in_effect(node) {
     reason: Text = if @ledger.latest_move(node, :forward) != :succeeded {
       "it isn't known to have completed"
@@ -235,22 +245,17 @@ fn Engine.try_undo(edit self, node: Size) {
   @end(node, :unwound)
 }
 
-// Starts the action's step and asks the script how it will end. Returns false if the ledger
-// refuses.
-fn Engine.start_attempt(edit self, node: Size) -> Bool {
+// Starts the action's step and asks the script how it will end.
+fn Engine.start_attempt(edit self, node: Size) {
   attempt = @progress[node].attempts + 1
-  if not @record(node, :started, if attempt == 1 { "" } else { "attempt {attempt}" }) {
-    return false
-  }
-
+  @record(node, :started, if attempt == 1 { "" } else { "attempt {attempt}" })
   @progress[node].attempts = attempt
 
   step = @flow.step(node, @side(node))
   answer = @script.answer(step.name)
   delay = answer.after else step.takes
   if step.timeout is some(timeout) and (answer.reply is :hang or delay > timeout) {
-    @end_attempt_after(node, timeout, :unanswered, "no answer in {spans.text(timeout)}")
-    return true
+    return @end_attempt_after(node, timeout, :unanswered, "no answer in {spans.text(timeout)}")
   }
 
   match answer.reply {
@@ -258,8 +263,6 @@ fn Engine.start_attempt(edit self, node: Size) -> Bool {
     :fail(reason) => @end_attempt_after(node, delay, :failed, reason)
     :hang => {}
   }
-
-  true
 }
 
 fn Engine.end_attempt_after(edit self, node: Size, delay: Millis, move: Move, detail: Str) {
@@ -269,7 +272,7 @@ fn Engine.end_attempt_after(edit self, node: Size, delay: Millis, move: Move, de
 
 fn Engine.end_attempt(edit self, node: Size) {
   (move, detail) = @progress[node].coming.take() else panic("an answer's alarm is set with it")
-  if not @record(node, move, detail) { panic("only an attempt that's under way ends") }
+  @record(node, move, detail)
 
   if move == :succeeded {
     return @end(node, if @side(node) == :forward { :finished } else { :unwound })

@@ -239,6 +239,28 @@ test "at the very moment of an outer limit, a rollback is in time if no undo ste
   expect starts(body, "b: fail", "limit 4s1ms") == "0s check, 1s a, 2s b, 3s A: completed"
 }
 
+test "a rollback only goes out of a group once that moment's answers are in" {
+  // x fails as B answers, so `outer` is stopped and resumed, and doesn't roll itself back.
+  body = `
+    parallel p {
+      parallel outer optional {
+        scope inner optional { do b undo B  do c undo C }
+        do d takes 3s undo D
+      }
+      do x takes 3s undo X
+    }
+    `
+
+  expect starts(body, "c: fail  d: fail after 2s500ms, ok  x: fail, ok", "retry 1")
+    == "0s b, 0s d, 0s x, 1s c, 2s B, 3s d, 3s x: completed"
+}
+
+test "a wait that's cut short still ends after that moment's limits" {
+  body = `parallel o optional { do a takes 500ms retry 1 wait 1h undo A  do c undo C }`
+  expect starts(body, "a: fail  c: fail", "limit 1s") == "0s a, 0s c: rolled_back"
+  expect starts(body, "a: fail  c: fail", "limit 1s1ms") == "0s a, 0s c: completed"
+}
+
 test "a resumed optional group doesn't repeat a step that timed out" {
   body = `parallel p { do x undo X  scope o optional { do b timeout 5s undo B } }`
   expect starts(body, "x: fail, ok  b: hang, ok", "retry 1") == "0s x, 0s b, 5s x: completed"

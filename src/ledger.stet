@@ -139,9 +139,7 @@ pub fn Ledger.blocker(self, node: Size) -> Size? {
   none
 }
 
-// Whether this may be recorded next.
-pub fn Ledger.allows(self, node: Size, event: Event) -> Bool {
-  :step(side, move) = event else return true
+fn Ledger.allows(self, node: Size, side: Side, move: Move) -> Bool {
   latest = @latest_move(node, side)
   if move != :started { return latest == :started }
   if latest is not none and latest != :failed { return false }
@@ -158,8 +156,8 @@ pub fn Ledger.record(edit self, take entry: Entry) -> Bool {
   claim @entries == if result { old @entries + [old entry] } else { old @entries }
   claim @roles == old @roles
 
-  if not @allows(entry.node, entry.event) { return false }
   if entry.event is :step(side, move) {
+    if not @allows(entry.node, side, move) { return false }
     match side {
       :forward => @latest[entry.node].forward = move
       :undo => @latest[entry.node].undo = move
