@@ -255,6 +255,12 @@ test "a rollback only goes out of a group once that moment's answers are in" {
     == "0s b, 0s d, 0s x, 1s c, 2s B, 3s d, 3s x: completed"
 }
 
+test "an action that was about to start doesn't make a rollback late, in either branch" {
+  chained = `scope s { do a undo nothing  do b undo B }`
+  body = each("{chained}  do c undo C", "do c undo C  {chained}")
+  expect starts("parallel o optional \{ {body} }", "c: fail", "limit 1s").ends_with(": completed")
+}
+
 test "a wait that's cut short still ends after that moment's limits" {
   body = `parallel o optional { do a takes 500ms retry 1 wait 1h undo A  do c undo C }`
   expect starts(body, "a: fail  c: fail", "limit 1s") == "0s a, 0s c: rolled_back"
