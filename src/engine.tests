@@ -261,6 +261,31 @@ test "an action that was about to start doesn't make a rollback late, in either 
   expect starts("parallel o optional \{ {body} }", "c: fail", "limit 1s").ends_with(": completed")
 }
 
+type Length = Int where 1 <= it <= 3
+data Branch { actions: Length, is_nested: Bool }
+
+// Every step takes 1s, so the other branches are at each stage as `x` fails: over, or about to
+// start an action or a group.
+test "however many actions its branches have, a group with nothing to undo is dropped in time" (
+  others: List<Branch>,
+  seconds: Length,
+) {
+  var parts = List<Text>()
+  for at, branch in others {
+    var part = ""
+    for step in 0..branch.actions {
+      action = "do a{at}.{step} undo {if step < seconds { "nothing" } else { "u{at}.{step}" }} "
+      part.add(if branch.is_nested { "scope s{at}.{step} \{ {action} } " } else { action })
+    }
+
+    parts.push("scope s{at} \{ {part} }")
+  }
+
+  parts.insert(each(0, parts.size / 2, parts.size), "do x takes {seconds}s undo X")
+  expect starts("parallel o optional \{ {parts.join(" ")} }", "x: fail", "limit {seconds}s")
+    .ends_with(": completed")
+}
+
 test "a wait that's cut short still ends after that moment's limits" {
   body = `parallel o optional { do a takes 500ms retry 1 wait 1h undo A  do c undo C }`
   expect starts(body, "a: fail  c: fail", "limit 1s") == "0s a, 0s c: rolled_back"

@@ -31,7 +31,12 @@ fn latest(a: Instant, b: Instant) -> Instant {
 }
 
 // Nothing starts from `stop` on, and no answer is waited for beyond `cutoff`.
-data Bounds { stop: Instant = forever, cutoff: Instant = forever }
+data Bounds {
+  stop: Instant = forever,
+  cutoff: Instant = forever,
+  deadlines: List<Int> = [],    // when the limits of the groups around the part fall
+  call_off: Instant = forever,  // when a part that's about to start loses its turn
+}
 
 // How a part went. The group around it can tell that it has failed for good before it ends.
 data Run {
@@ -120,14 +125,24 @@ fn Model.call(edit self, call: Call, id: Size, from: Instant, bounds: Bounds) ->
   }
 }
 
+// An optional group that fails at the moment of an outer limit doesn't wait for the starts' turn.
+fn Model.call_off(self, id: Size, part: Part, from: Instant, bounds: Bounds) -> Instant {
+  if not part.is_optional or bounds.deadlines.is_empty() { return bounds.call_off }
+  var alone = Model { ..self, lines: [] }
+  turn = alone.run_group(id, part, from, bounds).failed_at.then(0, :pass, id)
+  if turn < bounds.stop and bounds.deadlines.has(turn.ms) { turn } else { bounds.call_off }
+}
+
 fn Model.run(edit self, id: Size, from: Instant, bounds: Bounds) -> Run {
   if @done.has(id) { return Run { end: from, is_done: true } }
   if from >= bounds.stop { return Run { end: from } }
+  if from < bounds.call_off < from.then(0, :start, id) { return Run { end: bounds.call_off } }
 
   part = copy @sample.parts[id]
   var run = match part.forward {
     some(call) => @call(call, id, from, bounds)
-    none => @run_group(id, part, from, bounds)
+    none =>
+      @run_group(id, part, from, Bounds { ..bounds, call_off: @call_off(id, part, from, bounds) })
   }
 
   // The failure of an optional group goes no further.
@@ -148,6 +163,8 @@ fn Model.run_group(edit self, id: Size, part: Part, from: Instant, outer: Bounds
   bounds = Bounds {
     stop: earliest(outer.stop, deadline),
     cutoff: earliest(outer.cutoff, deadline.then(part.grace, :cutoff, id)),
+    deadlines: if part.limit is none { outer.deadlines } else { outer.deadlines + [deadline.ms] },
+    call_off: outer.call_off,
   }
 
   var run = Run { end: from }, wait = 0
@@ -247,4 +264,11 @@ test "and when many steps fail or time out" {
   for seed in 0..1000 { compare(seed, :troubled) }
 }
 
-test "and for any other seed" (seed: Int) { compare(seed, each(Style.tangled, Style.troubled)) }
+test "and when optional groups often fail at the very moment of a limit" {
+  set_time_limit(120s)
+  for seed in 0..2000 { compare(seed, :crowded) }
+}
+
+test "and for any other seed" (seed: Int) {
+  compare(seed, each(Style.tangled, Style.troubled, Style.crowded))
+}

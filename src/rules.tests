@@ -225,7 +225,7 @@ fn audit(seed: Int, style: Style) -> Text {
 }
 
 test "a random workflow keeps every rule" (seed: Int) {
-  _ = audit(seed, each(Style.tangled, Style.troubled))
+  _ = audit(seed, each(Style.tangled, Style.troubled, Style.crowded))
 }
 
 test "so do a thousand more, which between them end in every way and give every reason" {

@@ -40,8 +40,9 @@ pub data Line { at: Int, name: Text, what: Text }
 
 // A `plain` sample has no parallel groups, and none of its limits falls at the same moment as
 // anything else. A `tangled` one has both. In a `troubled` one, more steps fail, and those in
-// optional groups often time out, so that such groups are often stopped and resumed.
-pub type Style = plain | tangled | troubled
+// optional groups often time out, so that such groups are often stopped and resumed. In a `crowded`
+// one, every answer takes a minute, and optional groups often meet an early limit around them.
+pub type Style = plain | tangled | troubled | crowded
 
 pub fn Sample.new(seed: Int, style: Style) -> Sample {
   var sample = Sample { style }, rng = random.new(seed)
@@ -73,12 +74,14 @@ fn Sample.add_group(edit self, edit rng: Rng, above: [Size]) {
     is_parallel: id > 0 and @style != :plain and rng.chance(if is_troubled { 0.8 } else { 0.5 }),
   }
 
-  part.is_optional = id > 0 and rng.chance(0.3)
+  is_crowded = @style == :crowded
+  part.is_optional = id > 0 and rng.chance(if is_crowded { 0.6 } else { 0.3 })
   @workflow.add(if id == 0 { "workflow" } else if part.is_parallel { "parallel" } else { "scope" })
   @workflow.add(" n{id}{if part.is_optional { " optional" } else { "" }}")
   part.retries = @add_retries(edit rng, if is_troubled { 0.1 } else { 0.6 })
-  if rng.chance(0.25) {
-    limit = rng.below(20) * minute + if @style == :plain { 1 + rng.below(minute - 1) } else { 0 }
+  if rng.chance(if is_crowded and id == 0 { 1.0 } else { 0.25 }) {
+    minutes = if is_crowded { 1 + rng.below(2) } else { rng.below(20) }
+    limit = minutes * minute + if @style == :plain { 1 + rng.below(minute - 1) } else { 0 }
     part.limit = limit
     part.grace = rng.below(4) * minute
     @workflow.add(" limit {limit}ms grace {part.grace}ms")
@@ -124,7 +127,7 @@ fn Sample.add_call(edit self, edit rng: Rng, name: Str, is_hasty: Bool) -> Call 
   timeout: Int? = if rng.chance(chance) { (least + rng.below(3)) * minute } else { none }
   if timeout is some(span) { @workflow.add(" timeout {span}ms") }
 
-  takes = rng.below(4) * minute
+  takes = @draw_delay(edit rng)
   @workflow.add(" takes {takes}ms")
   cues: List<Cue> = if rng.chance(0.1) {
     [Cue { word: "ok", after: takes }]
@@ -135,6 +138,10 @@ fn Sample.add_call(edit self, edit rng: Rng, name: Str, is_hasty: Bool) -> Call 
   Call { name, timeout, retries: @add_retries(edit rng, 0.6), cues }
 }
 
+fn Sample.draw_delay(self, edit rng: Rng) -> Int {
+  if @style == :crowded { minute } else { rng.below(4) * minute }
+}
+
 // Gives the step a line in the script, and returns its answers one by one.
 fn Sample.add_cues(edit self, edit rng: Rng, name: Str, takes: Int) -> List<Cue> {
   var cues = List<Cue>(), written = List<Text>()
@@ -143,11 +150,11 @@ fn Sample.add_cues(edit self, edit rng: Rng, name: Str, takes: Int) -> List<Cue>
     word: Text = match rng.below(50) {
       0 => "hang"
       1..=11 => "fail"
-      12..=24 if @style == :troubled => "fail"
+      12..=24 if @style is :troubled | :crowded => "fail"
       else => "ok"
     }
 
-    cue = Cue { word, after: rng.below(4) * minute }
+    cue = Cue { word, after: @draw_delay(edit rng) }
     times = if rng.chance(0.2) { 2 } else { 1 }
     cues.grow_by(times, cue)
 
