@@ -46,6 +46,8 @@ and isn't listed, even if it timed out.
   written.
 - A rollback passes over a group by going into or out of it, and over any action for which it starts
   no undo step, whatever the reason.
+- If an optional group fails at the very moment of an outer limit, its rollback also passes over
+  the actions and groups that were just about to start.
 - In a tie, these count as starts: an undo step's start, even if it takes 0s, a group's attempt, and
   the end of a wait that's cut short.
 - A step that succeeds during a grace has completed, but its group has still failed.

@@ -42,6 +42,7 @@ pub fn Agenda.set(edit self, node: Size, alarm: Alarm, delay: Millis) {
 }
 
 pub fn Agenda.is_set(self, node: Size, alarm: Alarm) -> Bool { @due.has((node, alarm)) }
+pub fn Agenda.is_due(self, node: Size, alarm: Alarm) -> Bool { @due.get((node, alarm)) == @now }
 pub fn Agenda.cancel(edit self, node: Size, alarm: Alarm) { _ = @due.swap_remove((node, alarm)) }
 
 // Moves the clock on to the next alarm and returns it, or returns none if none is set.

@@ -201,7 +201,12 @@ fn Engine.wake(edit self, node: Size) {
 // Takes a rollback into, through or out of a group, or over an action. An undo step is a new start,
 // so it waits until this moment's limits have counted.
 fn Engine.pass(edit self, node: Size) {
-  if @flow.nodes[node].kind is :group(_) {
+  // An optional group may have been stopped from outside since it set this alarm.
+  if @progress[node].is_stopped { return }
+
+  if @side(node) == :forward {
+    @call_off_starts(node)
+  } else if @flow.nodes[node].kind is :group(_) {
     @advance(node)
   } else if @can_undo(node) {
     @agenda.set(node, :wake, 0)
@@ -342,8 +347,27 @@ fn Engine.fail_upward(edit self, node: Size, doubtful_step: Text?) {
 
   if not @progress[node].has_failed { @stop_children(node) }
   @progress[node].has_failed = true
-  if @may_retry(node) or @side(node) == :undo or @flow.rolls_itself_back(node) { return }
-  if @flow.nodes[node].parent is some(parent) { @fail_upward(parent, doubtful_step) }
+  if @may_retry(node) or @side(node) == :undo { return }
+
+  parent = @flow.nodes[node].parent else return
+  if not @flow.rolls_itself_back(node) {
+    @fail_upward(parent, doubtful_step)
+  } else if @is_limit_due(parent) {
+    // Its rollback can't wait for the starts' turn, which comes after that limit.
+    @agenda.set(node, :pass, 0)
+  }
+}
+
+// Ends the parts of a failed group that were about to make their first attempt.
+fn Engine.call_off_starts(edit self, node: Size) {
+  if @progress[node].phase != :busy(:forward) { return }
+
+  if @progress[node].attempts == 0 {
+    @agenda.cancel(node, :wake)
+    @give_up(node)
+  } else if @flow.nodes[node].kind is :group(group) {
+    for child in group.children { @call_off_starts(child) }
+  }
 }
 
 // A step that's running can't be called back, so it's left to answer.
@@ -417,6 +441,12 @@ fn Engine.give_up(edit self, node: Size) {
 fn Engine.cancel_limit(edit self, node: Size) {
   @agenda.cancel(node, :limit)
   @agenda.cancel(node, :cutoff)
+}
+
+// Whether the group, or one around it, is about to reach its limit at this very moment.
+fn Engine.is_limit_due(self, node: Size) -> Bool {
+  @agenda.is_due(node, :limit)
+    or (@flow.nodes[node].parent is some(parent) and @is_limit_due(parent))
 }
 
 fn Engine.reach_limit(edit self, node: Size) {
