@@ -22,9 +22,9 @@
 12. No number of retries makes a rehearsal run out of memory, and a report is never cut short.
 13. Having actions to pass over never makes an optional group's rollback late.
 
-So an action that can't be undone holds back those before it, and a step that timed out is neither
-retried nor undone. An action that says `undo nothing` is never in effect, so it holds nothing back
-and isn't listed, even if it timed out.
+By rules 1, 3 and 4, an action that can't be undone holds back those before it, and a step that timed
+out is neither retried nor undone. An action that says `undo nothing` is never in effect, so it holds
+nothing back and isn't listed, even if it timed out.
 
 ## Other rules
 - A rollback isn't clean if an undo step fails, and then succeeds on a retry. The result says that

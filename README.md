@@ -95,6 +95,9 @@ group. Steps that are running are waited for. Then the completed actions are und
 and branches side by side. An action that can't be undone holds back the actions that it followed
 from, but not the branches beside it.
 
+An optional group's rollback counts against the limits around it. It's in time if it has no undo step
+left to start or to wait for at the very moment of such a limit.
+
 **A step that runs out of time** may or may not have happened. So it's never retried or undone, and
 is left for a person, along with what it holds back. A `grace` gives a slow step the chance to
 finish and be undone cleanly. If a step never answers and nothing times it out, the workflow is stuck.
@@ -132,6 +135,8 @@ workflow and script:
 - Once the report has been printed, the exit code is 0 or 1 just for those two clean verdicts, and
   otherwise 3. The report is of the same rehearsal as the exit code. A run that stops with an error
   message exits with 2. The proof leaves out `--help` and a mistaken command line.
+- A rehearsal that's reported has at most 1,000,000 entries in its ledger. That the timeline has one
+  line for each is only tested.
 
 ## What's checked on every run
 The proofs take the engine's word for how the workflow ended, and for what its rollbacks went
@@ -151,13 +156,17 @@ through. Before anything is printed, that word is checked against the ledger, an
   So it's only tested that an action doesn't start after one that it follows has been undone, or in
   a group that has failed for good.
 - That a rollback undoes everything it safely can, and that branches don't hold each other back.
+- That a rehearsal is only refused as too long if it is, and by the right name.
+- That retries don't fill the memory, even with long names and reasons.
+- That passing over actions never makes an optional group's rollback late.
 - The words of the report, including how the list of what's left behind and the verdict are printed.
 - That the program doesn't panic.
 
 Besides examples, the tests run random workflows through the parser and read the printed reports:
 
 - src/rules.tests checks three thousand against rules 1 to 8 and 10 in NOTES.md, and works out from
-  each timeline what the sections below it have to say.
-- src/model.tests compares five thousand timelines, line by line, with a plain model's. Most are
+  each timeline what the sections below it have to say. It tries others with every limit on lines
+  up to their own length, and with a time limit at a rollback's last moment.
+- src/model.tests compares seven thousand timelines, line by line, with a plain model's. Most are
   drawn with parallel groups, and with limits that tie with other events. The "not retried" and "not
   resumed" lines are left out, and only examples check those.
