@@ -1,10 +1,7 @@
 # Notes
 
 ## Open questions
-- **Should a wait that's cut short end before that moment's limits?** Taken as no, since it's one of
-  the "other ties" that stay as they were. So if an optional group fails at the very moment of an
-  outer limit, while another of its branches is waiting to retry, the limit comes before its rollback
-  has begun, even if there's nothing to undo.
+None.
 
 ## Rules that must always hold
 1. Only an action that completed is undone.
@@ -21,10 +18,18 @@
 11. A script is either rehearsed as it's written or refused. No `times` in it is ignored.
 12. No number of retries makes a rehearsal run out of memory, and a report is never cut short.
 13. Having actions to pass over never makes an optional group's rollback late.
+14. A line that a sweep lists, added to the script and rehearsed alone, ends just as the sweep says,
+    and leaves as much behind.
+15. A sweep hides nothing. A trial goes unlisted only if one that's at least as bad is listed for the
+    same fault of the same undo step.
+16. A sweep exits with 0 or 1 only if every rehearsal in it was clean.
 
 By rules 1, 3 and 4, an action that can't be undone holds back those before it, and a step that timed
 out is neither retried nor undone. An action that says `undo nothing` is never in effect, so it holds
 nothing back and isn't listed, even if it timed out.
+
+The list in rules 6 and 8 is in a rehearsal's own report. For each trial, a sweep gives that list's
+size and its first action, and by rule 14 the trial's line brings up the rest.
 
 ## Other rules
 - A rollback isn't clean if an undo step fails, and then succeeds on a retry. The result says that
@@ -49,7 +54,9 @@ nothing back and isn't listed, even if it timed out.
 - If an optional group fails at the very moment of an outer limit, its rollback also passes over
   the actions and groups that were just about to start.
 - In a tie, these count as starts: an undo step's start, even if it takes 0s, a group's attempt, and
-  the end of a wait that's cut short.
+  the end of a wait that's cut short. So if an optional group fails at the very moment of an outer
+  limit, while another of its branches is waiting to retry, the limit comes before its rollback has
+  begun, even if there's nothing to undo.
 - A step that succeeds during a grace has completed, but its group has still failed.
 - An answer that would come after a timeout or a grace is never seen.
 - Limits don't apply to undo steps. Only their own timeouts do.
@@ -64,3 +71,11 @@ nothing back and isn't listed, even if it timed out.
 - A stuck workflow lists everything that's in effect as left behind.
 - A rehearsal that would outlast the clock, about 292 million years, is refused with exit code 2.
   So is one in which a limit, a wait or an answer falls due after that, even if it would be cut short.
+- Under a sweep's heading, trials that leave more behind come first, and then those with fewer faults.
+  Then they go by the first fault, and then the second: the step that's written earlier comes first,
+  and for the same step, `fail` before `hang`. An action's step is written before its undo step.
+- A trial that can't be rehearsed has no comment, and is placed as if it left nothing behind. Its
+  steps count as tried.
+- A sweep's last line counts only the listed trials. So if the first rehearsal isn't clean, the sweep
+  exits with 3 even if that line says "0 NOT clean".
+- The limit on a timeline's lines is for each trial. There's none on the number of trials.
