@@ -9,7 +9,7 @@ import ./findings { Verdict }
 import ./ledger { Ledger }
 import ./parser
 import ./report
-import ./script
+import ./script { Script }
 import ./workflow { Workflow }
 
 // Runs a workflow on a pretend clock against a script of successes and failures, and shows what
@@ -44,6 +44,28 @@ fn load<T: Owned>(name: Str, path: Path?, parse: fn(Str) -> T fails scan.ParseEr
   }
 }
 
+fn load_inputs(options: Options) -> (Workflow, Script) {
+  flow = load(options.workflow.text(), options.workflow.path(), parser.parse)
+  answers = match options.script {
+    some(file) => load(file.text(), file.path(), text => script.parse(text, flow))
+    none => Script.new()
+  }
+
+  (flow, answers)
+}
+
+fn rehearse_or_refuse(flow: Workflow, take answers: Script) -> engine.Rehearsal {
+  engine.rehearse(flow, answers) catch e {
+    message: Text = match e {
+      agenda.ClockOverflow(_) => "the rehearsal would outlast the clock's 292 million years"
+      engine.TooLong(line) => "the rehearsal is too long: `{line.name}` would take its timeline "
+        + "past {engine.max_timeline_lines.with_commas()} lines"
+    }
+
+    fail Trouble { message }
+  }
+}
+
 spec fn wording(pieces: [report.Piece], flow: Workflow, record: Ledger) -> [u8] {
   pieces.flat_map(piece => piece.text(flow, record).bytes)
 }
@@ -51,7 +73,9 @@ spec fn wording(pieces: [report.Piece], flow: Workflow, record: Ledger) -> [u8] 
 fn print(pieces: [report.Piece], flow: Workflow, record: Ledger) {
   claim if succeeds { io.printed() == wording(pieces, flow, record) }
 
-  io.with_stdout(add => for piece in pieces { add(piece.text(flow, record)) })
+  io.with_stdout(add => for piece in pieces { add(piece.text(flow, record)) }) catch e {
+    fail Trouble { message: "the report is incomplete: {e.unquoted()}" }
+  }
 }
 
 fn run(options: Options) -> Verdict {
@@ -66,26 +90,9 @@ fn run(options: Options) -> Verdict {
   // Its timeline, which has a line for each entry, is never longer than README.md says.
   claim every engine.rehearse returned rehearsal { rehearsal.ledger.entries.size <= 1_000_000 }
 
-  flow = load(options.workflow.text(), options.workflow.path(), parser.parse)
-  answers = match options.script {
-    some(file) => load(file.text(), file.path(), text => script.parse(text, flow))
-    none => script.Script.new()
-  }
-
-  rehearsal = engine.rehearse(flow, answers) catch e {
-    message: Text = match e {
-      agenda.ClockOverflow(_) => "the rehearsal would outlast the clock's 292 million years"
-      engine.TooLong(line) => "the rehearsal is too long: `{line.name}` would take its timeline "
-        + "past {engine.max_timeline_lines.with_commas()} lines"
-    }
-
-    fail Trouble { message }
-  }
-
-  print(report.pieces(flow, rehearsal), flow, rehearsal.ledger) catch e {
-    fail Trouble { message: "the report is incomplete: {e.unquoted()}" }
-  }
-
+  (flow, answers) = load_inputs(options)
+  rehearsal = rehearse_or_refuse(flow, answers)
+  print(report.pieces(flow, rehearsal), flow, rehearsal.ledger)
   findings.verdict(rehearsal)
 }
 
