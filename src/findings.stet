@@ -11,6 +11,26 @@ pub type Verdict =
   | not_fully_rolled_back
   | stuck
 
+// What a verdict comes to, worst first. Only a sweep's trial can have the first of these.
+pub table Outcome     | exit_code: u8 {
+  cannot_be_rehearsed | 3
+  stuck               | 3
+  needs_a_person      | 3
+  rolled_back_cleanly | 1
+  completed           | 0
+}
+
+pub fn Outcome.is_clean(self) -> Bool { self is :rolled_back_cleanly | :completed }
+
+pub table outcome(verdict: Verdict) -> Outcome {
+  :completed                       => :completed
+  :completed_with_undo_trouble     => :needs_a_person
+  :rolled_back_cleanly             => :rolled_back_cleanly
+  :rolled_back_after_undo_failures => :needs_a_person
+  :not_fully_rolled_back           => :needs_a_person
+  :stuck                           => :stuck
+}
+
 spec fn has_undo_failure(entries: [Entry]) -> Bool {
   any entry in entries {
     entry.event == :step(:undo, :failed) or entry.event == :step(:undo, :unanswered)

@@ -1,15 +1,16 @@
-// rehearse WORKFLOW [SCRIPT]
+// rehearse [--sweep KIND] WORKFLOW [SCRIPT]
 import cli
 import io
 import scan
 import system
 import ./agenda
 import ./engine
-import ./findings { Verdict }
+import ./findings { Outcome, Verdict }
 import ./ledger { Ledger }
 import ./parser
 import ./report
 import ./script { Script }
+import ./sweep
 import ./workflow { Workflow }
 
 // Runs a workflow on a pretend clock against a script of successes and failures, and shows what
@@ -19,21 +20,16 @@ data Options {
   workflow: cli.File,  // the workflow to run
   // how its steps answer, or - for standard input. Without it, all answer ok
   script: cli.FileOrDash?,
+  // try each action's step with this kind of fault, and list the worst first
+  sweep: sweep.Choice?,
 }
 
-Options is cli.Cli { workflow as "WORKFLOW", script as "SCRIPT" }
+Options is cli.Cli {
+  workflow as "WORKFLOW", script as "SCRIPT", sweep as "--sweep KIND"
+}
 
 // The rehearsal couldn't be run or shown.
 data Trouble { message: Text }
-
-table exit_code(verdict: Verdict) -> u8 {
-  :completed                       => 0
-  :completed_with_undo_trouble     => 3
-  :rolled_back_cleanly             => 1
-  :rolled_back_after_undo_failures => 3
-  :not_fully_rolled_back           => 3
-  :stuck                           => 3
-}
 
 // Reads a file, or standard input if there's no path, and parses it.
 fn load<T: Owned>(name: Str, path: Path?, parse: fn(Str) -> T fails scan.ParseError) -> T {
@@ -96,6 +92,14 @@ fn run(options: Options) -> Verdict {
   findings.verdict(rehearsal)
 }
 
+fn run_sweep(options: Options, choice: sweep.Choice) -> Outcome {
+  (flow, answers) = load_inputs(options)
+  first = rehearse_or_refuse(flow, answers)
+  swept = sweep.run(flow, answers, first, choice)
+  print(report.sweep_pieces(flow, first, swept), flow, first.ledger)
+  swept.outcome
+}
+
 // What an exit code tells a calling script about the rehearsal.
 spec fn is_told_by(rehearsal: engine.Rehearsal, code: u8) -> Bool {
   is_tidy = findings.is_tidy(rehearsal)
@@ -108,17 +112,27 @@ spec fn is_told_by(rehearsal: engine.Rehearsal, code: u8) -> Bool {
 }
 
 fn main() -> u8 {
-  // Unless the command line or the run fails, the exit code tells the truth about the rehearsal.
-  claim engine.rehearse.calls.size <= 1
+  // There's only a sweep if the command line asks for one.
+  claim before run_sweep(_, choice) {
+    any cli.read<Options> returned options { options.sweep == choice }
+  }
+
+  // Otherwise, unless the command line or the run fails, the exit code tells the truth about the
+  // rehearsal.
+  claim run_sweep called or engine.rehearse.calls.size <= 1
   claim cli.read<Options> failed _
+    or run_sweep called
     or run failed _
     or any engine.rehearse returned rehearsal { is_told_by(rehearsal, result) }
-  claim if run failed _ { result == 2 }
+  claim if run failed _ or run_sweep failed _ { result == 2 }
 
   options = cli.read<Options>("rehearse") catch e { return cli.report(e) }
-  verdict = run(options) catch trouble {
+  outcome = match options.sweep {
+    some(choice) => run_sweep(options, choice)
+    none => findings.outcome(run(options))
+  } catch trouble {
     return io.report(2, "rehearse: {system.unquoted_line(trouble.message)}")
   }
 
-  exit_code(verdict)
+  outcome.exit_code
 }

@@ -310,3 +310,196 @@ test "nor is any other text, whichever lines repeat it" {
 
   expect_little_memory("workflow w \{ {body} }", answers, u8(code))
 }
+
+// Sweeps
+
+fn expect_sweep(options: Str, flow: Str, answers: Str, exit_code: u8, stdout: Str) {
+  with_tool(() => {
+    write_file("w", flow)
+    operands = if answers.is_empty() { "w" } else { "w -" }
+    expect run_command("{options} {operands}", input: answers)
+      == CommandResult { exit_code, stdout }
+  })
+}
+
+const order = `
+  workflow order {
+    do reserve_stock undo release_stock
+    parallel prepare {
+      do charge_card takes 3s retry 2 wait 5s undo refund_card
+      do print_label undo void_label
+    }
+    do book_courier timeout 30s undo cancel_courier
+  }
+  `
+
+test "a sweep tries each action with each kind of fault, and lists the worst first" with scenarios {
+  expected = """
+    Without faults: order completed.
+
+    Stuck
+      charge_card: hang  # leaves 3, first print_label
+      print_label: hang  # leaves 3, first print_label
+      reserve_stock: hang  # leaves 1, first reserve_stock
+
+    Needs a person
+      book_courier: hang  # leaves 4, first book_courier
+
+    Cleanly rolled back
+      reserve_stock: fail
+      charge_card: fail
+      print_label: fail
+      book_courier: fail
+
+    Result: 4 clean, 4 NOT clean.
+
+    """
+
+  expect_sweep("--sweep both", order, "", 3, expected)
+}
+
+test "a trial that completes without an optional group is clean" with scenarios {
+  flow = `
+    workflow signup {
+      do check_id undo nothing
+      do open_account undo close_account
+      scope gift optional {
+        do reserve_mug undo release_mug
+        do ship_mug undo recall_mug
+      }
+      do sign_contract undo manually
+      do send_welcome undo nothing
+    }
+    `
+
+  expected = """
+    Without faults: signup completed.
+
+    Needs a person
+      send_welcome: fail  # leaves 4, first sign_contract
+
+    Cleanly rolled back
+      check_id: fail
+      open_account: fail
+      sign_contract: fail
+
+    Completed
+      reserve_mug: fail
+      ship_mug: fail
+
+    Result: 5 clean, 1 NOT clean.
+
+    """
+
+  expect_sweep("--sweep fail", flow, "", 3, expected)
+}
+
+test "a sweep leaves alone the steps that the script names or doesn't reach" with scenarios {
+  flow = `
+    workflow w {
+      do a undo ua
+      do b undo ub
+      do c undo uc
+      do d undo ud
+    }
+    `
+
+  expected = """
+    Without faults: w failed, and was cleanly rolled back.
+
+    Cleanly rolled back
+      a: fail
+      b: fail
+
+    Not tried
+      c
+      d
+
+    Result: 2 clean, 0 NOT clean.
+
+    """
+
+  expect_sweep("--sweep fail", flow, "c: fail", 1, expected)
+}
+
+test "a sweep in which everything completes exits with 0" with scenarios {
+  flow = `
+    workflow extras {
+      scope mug optional { do pick timeout 5s undo nothing }
+      scope card optional limit 10s { do post undo nothing }
+    }
+    `
+
+  expected = """
+    Without faults: extras completed.
+
+    Completed
+      pick: hang
+      post: hang
+
+    Result: 2 clean, 0 NOT clean.
+
+    """
+
+  expect_sweep("--sweep hang", flow, "", 0, expected)
+}
+
+test "the first rehearsal counts towards a sweep's exit code, but not its last line"
+    with scenarios {
+  expected = """
+    Without faults: w is stuck, and will never finish.
+
+    Cleanly rolled back
+      a: fail
+
+    Not tried
+      b
+
+    Result: 1 clean, 0 NOT clean.
+
+    """
+
+  expect_sweep("--sweep fail", `workflow w { do a undo ua  do b undo ub }`, "b: hang", 3, expected)
+}
+
+test "a sweep carries on after a trial that would outlast the clock" with scenarios {
+  flow = `workflow w { do a retry 99 wait 1d backoff 9 undo ua  do b undo ub }`
+  expected = """
+    Without faults: w completed.
+
+    Can't be rehearsed
+      a: fail
+
+    Cleanly rolled back
+      b: fail
+
+    Result: 1 clean, 1 NOT clean.
+
+    """
+
+  expect_sweep("--sweep fail", flow, "", 3, expected)
+}
+
+test "a sweep is refused just as its first rehearsal would be" with scenarios {
+  with_tool(() => {
+    write_file("w", `workflow w { do a retry 999999999 undo ua }`)
+    (answers, cause) = each(
+      ("a: fail", "too long"),
+      ("a: fail after 9223372036854775807ms", "outlast the clock"),
+      ("b: fail", "no step named"),
+    )
+
+    result = run_command("--sweep fail w -", input: answers)
+    expect result.exit_code == 2 and result.stdout == "" and result.stderr.contains(cause)
+    expect result == run_command("w -", input: answers)
+  })
+}
+
+test "a sweep needs a kind that it knows" with scenarios {
+  with_tool(() => {
+    expect run_command("--sweep ok w")
+      == refusal("--sweep has to be one of fail, hang, both (see --help)")
+    expect run_command("--sweep w")
+      == refusal("too few arguments for WORKFLOW [SCRIPT]: expected at least 1 (see --help)")
+  })
+}

@@ -1,9 +1,10 @@
-// Words a rehearsal for the person who asked for it.
+// Words a rehearsal or a sweep for the person who asked for it.
 import unicode
 import ./engine { Rehearsal }
-import ./findings { Verdict }
+import ./findings { Outcome, Verdict }
 import ./ledger { Entry, Event, Ledger, Move, Side }
 import ./spans
+import ./sweep { Sweep, Trial }
 import ./workflow { Workflow }
 
 table summary(verdict: Verdict) -> Str {
@@ -13,6 +14,14 @@ table summary(verdict: Verdict) -> Str {
   :rolled_back_after_undo_failures => "failed, and was rolled back with errors"
   :not_fully_rolled_back           => "failed, and was NOT fully rolled back"
   :stuck                           => "is stuck, and will never finish"
+}
+
+table heading(outcome: Outcome) -> Str {
+  :cannot_be_rehearsed => "Can't be rehearsed"
+  :stuck               => "Stuck"
+  :needs_a_person      => "Needs a person"
+  :rolled_back_cleanly => "Cleanly rolled back"
+  :completed           => "Completed"
 }
 
 table verb(side: Side, move: Move) -> Str {
@@ -30,8 +39,9 @@ table verb(side: Side, move: Move) -> Str {
 pub data Widths { time: Size = 0, name: Size = 0 }
 
 // A report can be far larger than the rehearsal, since a long name widens every line. So it's
-// printed a piece at a time, and a timeline's line is only worded when its turn comes.
-pub type Piece = words(Text) | line(entry: Size, Widths)
+// printed a piece at a time, and a timeline's line is only worded when its turn comes. So is a
+// trial's, which is boxed to keep a long timeline's pieces small.
+pub type Piece = words(Text) | line(entry: Size, Widths) | trial(Box<Trial>)
 
 pub fn pieces(flow: Workflow, rehearsal: Rehearsal) -> List<Piece> {
   record = rehearsal.ledger
@@ -45,11 +55,41 @@ pub fn pieces(flow: Workflow, rehearsal: Rehearsal) -> List<Piece> {
   report
 }
 
+// `first` is the rehearsal of the script as it is.
+pub fn sweep_pieces(flow: Workflow, first: Rehearsal, swept: Sweep) -> List<Piece> {
+  var report: List<Piece> = [:words("Without faults: {result_words(flow, first)}.\n\n")]
+  for trials in swept.listed.chunks_by(trial => trial.outcome) {
+    report.push(:words("{heading(trials[0].outcome)}\n"))
+    for trial in trials { report.push(:trial(Box.of(trial))) }
+    report.push(:words("\n"))
+  }
+
+  if not swept.untried.is_empty() {
+    report.push(:words(section("Not tried", swept.untried.join("\n"))))
+  }
+
+  clean = swept.listed.count(trial => trial.outcome.is_clean())
+  report.push(:words("Result: {clean} clean, {swept.listed.size - clean} NOT clean.\n"))
+  report
+}
+
 pub fn Piece.text(self, flow: Workflow, record: Ledger) -> Text {
   match self {
     :words(words) => words
     :line(at, widths) => timeline_line(flow, record.entries[at], widths)
+    :trial(trial) => trial_line(flow, trial.value)
   }
+}
+
+// The line can be pasted into a script.
+fn trial_line(flow: Workflow, trial: Trial) -> Text {
+  var line = "  {trial.fault.step(flow)}: {trial.fault.kind.name}"
+  if trial.first_left is some(node) { line.add("  # leaves {trial.left}, first {flow.name(node)}") }
+  line + "\n"
+}
+
+fn result_words(flow: Workflow, rehearsal: Rehearsal) -> Text {
+  "{flow.name(workflow.root)} {summary(findings.verdict(rehearsal))}"
 }
 
 // Returns all that comes after the timelines, whose size doesn't depend on the retries.
@@ -64,7 +104,7 @@ fn conclusion(flow: Workflow, rehearsal: Rehearsal) -> Text {
     report += section("In the script, but never reached", rehearsal.unreached.join("\n"))
   }
 
-  report + "Result: {flow.name(workflow.root)} {summary(findings.verdict(rehearsal))}.\n"
+  report + "Result: {result_words(flow, rehearsal)}.\n"
 }
 
 // Returns the outermost groups that a completed workflow rolled back along the way.

@@ -18,6 +18,15 @@ pub type Script { cues: Map<Text, Cue> }
 // Returns a script in which every step succeeds.
 pub fn Script.new() -> Script { Script { cues: Map() } }
 
+pub fn Script.names(self, step: Str) -> Bool { @cues.has(step) }
+
+// Adds a line with one answer, which holds for every attempt.
+pub fn Script.add(edit self, step: Str, take reply: Reply) {
+  require not @names(step)
+
+  @cues[step] = Cue { repeats: Deque(), last: Answer { reply } }
+}
+
 // Gives the answer to the next attempt at a step. One that the script doesn't mention succeeds.
 pub fn Script.answer(edit self, step: Str) -> Answer {
   edit cue = @cues.get(step) else return Answer { reply: :ok }
