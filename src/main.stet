@@ -1,4 +1,4 @@
-// rehearse [--sweep KIND] WORKFLOW [SCRIPT]
+// rehearse [--sweep KIND [--undos]] WORKFLOW [SCRIPT]
 import cli
 import io
 import scan
@@ -22,7 +22,8 @@ data Options {
   script: cli.FileOrDash?,
   // try each action's step with this kind of fault, and list the worst first
   sweep: sweep.Choice?,
-}
+  undos: Bool,  // have the sweep try each undo step too
+} where sweep is not none or not undos, "--undos needs --sweep"
 
 Options is cli.Cli {
   workflow as "WORKFLOW", script as "SCRIPT", sweep as "--sweep KIND"
@@ -95,7 +96,7 @@ fn run(options: Options) -> Verdict {
 fn run_sweep(options: Options, choice: sweep.Choice) -> Outcome {
   (flow, answers) = load_inputs(options)
   first = rehearse_or_refuse(flow, answers)
-  swept = sweep.run(flow, answers, first, choice)
+  swept = sweep.run(flow, answers, first, sweep.Plan { choice, tries_undos: options.undos })
   print(report.sweep_pieces(flow, first, swept), flow, first.ledger)
   swept.outcome
 }

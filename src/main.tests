@@ -503,3 +503,136 @@ test "a sweep needs a kind that it knows" with scenarios {
       == refusal("too few arguments for WORKFLOW [SCRIPT]: expected at least 1 (see --help)")
   })
 }
+
+test "--undos lists the worst trial for each fault of an undo step" with scenarios {
+  expected = """
+    Without faults: order completed.
+
+    Needs a person
+      charge_card: fail  void_label: fail  # leaves 2, first print_label
+      print_label: fail  refund_card: fail  # leaves 2, first charge_card
+      charge_card: fail  release_stock: fail  # leaves 1, first reserve_stock
+
+    Cleanly rolled back
+      reserve_stock: fail
+      charge_card: fail
+      print_label: fail
+      book_courier: fail
+
+    Not tried
+      cancel_courier
+
+    Result: 4 clean, 3 NOT clean.
+
+    """
+
+  expect_sweep("--sweep fail --undos", order, "", 3, expected)
+}
+
+test "an undo step that starts in the first rehearsal is tried by itself" with scenarios {
+  flow = `
+    workflow deploy limit 1m {
+      do lint timeout 10s undo nothing
+      do build undo remove_build timeout 5s
+      do migrate undo unmigrate
+      do announce undo retract
+    }
+    `
+
+  expected = """
+    Without faults: deploy failed, and was cleanly rolled back.
+
+    Needs a person
+      migrate: hang  # leaves 2, first migrate
+      build: hang  # leaves 1, first build
+      remove_build: fail  # leaves 1, first build
+      remove_build: hang  # leaves 1, first build
+
+    Cleanly rolled back
+      lint: fail
+      lint: hang
+      build: fail
+      migrate: fail
+
+    Not tried
+      unmigrate
+      announce
+      retract
+
+    Result: 4 clean, 4 NOT clean.
+
+    """
+
+  expect_sweep(
+    "--sweep both --undos",
+    flow,
+    `announce: fail "no channel"  unmigrate: ok after 2s`,
+    3,
+    expected,
+  )
+}
+
+test "a trial that's too long comes first, and doesn't stop the sweep" with scenarios {
+  flow = `
+    workflow w {
+      do a undo ua retry 999999999 wait 1m
+      do b undo ub
+      do c undo uc
+    }
+    `
+
+  expected = """
+    Without faults: w completed.
+
+    Can't be rehearsed
+      b: fail  ua: fail
+
+    Needs a person
+      c: fail  ub: fail  # leaves 2, first b
+
+    Cleanly rolled back
+      a: fail
+      b: fail
+      c: fail
+
+    Not tried
+      uc
+
+    Result: 3 clean, 2 NOT clean.
+
+    """
+
+  expect_sweep("--sweep fail --undos", flow, "", 3, expected)
+}
+
+test "no more trials are built on one that can't be rehearsed" with scenarios {
+  flow = `workflow w { do a undo ua  do b undo ub takes 9223372036854775807ms  do c undo uc }`
+  expected = """
+    Without faults: w completed.
+
+    Can't be rehearsed
+      c: fail
+
+    Needs a person
+      b: fail  ua: fail  # leaves 1, first a
+
+    Cleanly rolled back
+      a: fail
+      b: fail
+
+    Not tried
+      ub
+      uc
+
+    Result: 2 clean, 2 NOT clean.
+
+    """
+
+  expect_sweep("--sweep fail --undos", flow, "", 3, expected)
+}
+
+test "--undos needs a sweep" with scenarios {
+  with_tool(() => {
+    expect run_command("--undos w") == refusal("--undos needs --sweep (see --help)")
+  })
+}

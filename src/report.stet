@@ -4,7 +4,7 @@ import ./engine { Rehearsal }
 import ./findings { Outcome, Verdict }
 import ./ledger { Entry, Event, Ledger, Move, Side }
 import ./spans
-import ./sweep { Sweep, Trial }
+import ./sweep { Fault, Sweep, Trial }
 import ./workflow { Workflow }
 
 table summary(verdict: Verdict) -> Str {
@@ -83,10 +83,14 @@ pub fn Piece.text(self, flow: Workflow, record: Ledger) -> Text {
 
 // The line can be pasted into a script.
 fn trial_line(flow: Workflow, trial: Trial) -> Text {
-  var line = "  {trial.fault.step(flow)}: {trial.fault.kind.name}"
+  var line = ""
+  if trial.kept is some(fault) { line.add("  {script_line(flow, fault)}") }
+  line.add("  {script_line(flow, trial.fault)}")
   if trial.first_left is some(node) { line.add("  # leaves {trial.left}, first {flow.name(node)}") }
   line + "\n"
 }
+
+fn script_line(flow: Workflow, fault: Fault) -> Text { "{fault.step(flow)}: {fault.kind.name}" }
 
 fn result_words(flow: Workflow, rehearsal: Rehearsal) -> Text {
   "{flow.name(workflow.root)} {summary(findings.verdict(rehearsal))}"

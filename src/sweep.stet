@@ -2,7 +2,7 @@
 import ./engine { Rehearsal }
 import ./findings { Outcome }
 import ./ledger { Side }
-import ./script { Script }
+import ./script { Reply, Script }
 import ./workflow { Workflow }
 
 pub type Kind = fail | hang
@@ -16,8 +16,13 @@ pub table Choice | kinds: List<Kind> {
 // One of an action's two steps gives this answer to every attempt.
 pub data Fault { node: Size, side: Side, kind: Kind }
 
-// `first_left` is the action that a rehearsal's own report would list first as left behind.
-pub data Trial { fault: Fault, outcome: Outcome, left: Size = 0, first_left: Size? = none }
+pub data Trial {
+  kept: Fault?,  // the action's fault, in a trial that builds on another
+  fault: Fault,
+  outcome: Outcome,
+  left: Size = 0,            // how many actions it leaves behind
+  first_left: Size? = none,  // the one that its own report would list first
+}
 
 pub data Sweep {
   outcome: Outcome,     // the worst among the first rehearsal and the trials
@@ -25,61 +30,103 @@ pub data Sweep {
   untried: List<Text>,  // the steps that got no fault
 }
 
-// `first` is the rehearsal of the script as it is.
-pub fn run(flow: Workflow, answers: Script, first: Rehearsal, choice: Choice) -> Sweep {
-  var listed = List<Trial>(), outcome = findings.outcome(findings.verdict(first))
-  for fault in faults_to_try(flow, answers, first, choice) {
-    trial = run_trial(flow, copy answers, fault)
-    listed.push(trial)
-    if Int(trial.outcome) < Int(outcome) { outcome = trial.outcome }
-  }
+// What the command line asks for.
+pub data Plan { choice: Choice, tries_undos: Bool }
 
-  listed.sort_by(trial => trial.place())
-  Sweep { outcome, untried: untried(flow, listed), listed }
+type Sweeper {
+  flow: read Workflow,
+  script: read Script,
+  plan: Plan,
+  outcome: Outcome,
+  action_trials: List<Trial> = [],
+  undo_trials: Map<Fault, Trial> = Map(),  // just the worst so far for each fault
 }
 
-// Returns a fault of each kind for each step that started, unless the script names it.
-fn faults_to_try(
-  flow: Workflow,
-  answers: Script,
-  rehearsal: Rehearsal,
-  choice: Choice,
-) -> List<Fault> {
-  side = Side.forward
+// `first` is the rehearsal of the script as it is.
+pub fn run(flow: Workflow, script: Script, first: Rehearsal, plan: Plan) -> Sweep {
+  var sweeper = Sweeper { flow, script, plan, outcome: findings.outcome(findings.verdict(first)) }
+  sweeper.try_undos(none, first)
+  for fault in sweeper.faults_to_try(first, :forward) {
+    rehearsal = sweeper.try_fault(none, fault)
+    if rehearsal is some(base) { sweeper.try_undos(fault, base) }
+  }
+
+  var listed = sweeper.action_trials + sweeper.undo_trials.values()
+  listed.sort_by(trial => trial.place())
+  Sweep { outcome: sweeper.outcome, untried: untried(flow, plan, listed), listed }
+}
+
+fn Sweeper.try_undos(edit self, kept: Fault?, base: Rehearsal) {
+  if not @plan.tries_undos { return }
+  for fault in @faults_to_try(base, :undo) { _ = @try_fault(kept, fault) }
+}
+
+// Returns a fault of each kind for each step on this side that started, unless the script names it.
+fn Sweeper.faults_to_try(self, base: Rehearsal, side: Side) -> List<Fault> {
   var faults = List<Fault>()
-  for node in 0..flow.nodes.size {
-    has_started = rehearsal.ledger.latest_move(node, side) is not none
-    if not has_started or answers.names(flow.step(node, side).name) { continue }
-    for kind in choice.kinds { faults.push(Fault { node, side, kind }) }
+  for node in 0..@flow.nodes.size {
+    has_started = base.ledger.latest_move(node, side) is not none
+    if not has_started or @script.names(@flow.step(node, side).name) { continue }
+    for kind in @plan.choice.kinds { faults.push(Fault { node, side, kind }) }
   }
 
   faults
 }
 
-fn run_trial(flow: Workflow, take answers: Script, fault: Fault) -> Trial {
-  answers.add(fault.step(flow), if fault.kind == :fail { :fail("") } else { :hang })
-  rehearsal = engine.rehearse(flow, answers) catch _ {
-    return Trial { fault, outcome: :cannot_be_rehearsed }
+// Makes one trial. Returns its rehearsal, or none if that's refused.
+fn Sweeper.try_fault(edit self, kept: Fault?, fault: Fault) -> Rehearsal? {
+  var script = copy @script
+  if kept is some(earlier) { script.add(earlier.step(@flow), earlier.reply()) }
+  script.add(fault.step(@flow), fault.reply())
+  rehearsal = engine.rehearse(@flow, script) catch _ {
+    @add(Trial { kept, fault, outcome: :cannot_be_rehearsed })
+    return none
   }
 
   left = findings.left_behind(rehearsal)
   outcome = findings.outcome(findings.verdict(rehearsal))
-  Trial { fault, outcome, left: left.size, first_left: left.first() }
+  @add(Trial { kept, fault, outcome, left: left.size, first_left: left.first() })
+  rehearsal
+}
+
+fn Sweeper.add(edit self, trial: Trial) {
+  if Int(trial.outcome) < Int(@outcome) { @outcome = trial.outcome }
+  if trial.fault.side == :forward { return @action_trials.push(trial) }
+
+  edit worst = @undo_trials.get_or_insert(trial.fault, trial)
+  if trial.place() < worst.place() { worst = trial }
 }
 
 pub fn Fault.step(self, flow: Workflow) -> Str { flow.step(@node, @side).name }
 
+fn Fault.reply(self) -> Reply {
+  match @kind {
+    :fail => :fail("")
+    :hang => :hang
+  }
+}
+
+type FaultPlace = (Size, Int, Int)
+
 // Steps go in the order written, and `fail` before `hang`.
-fn Fault.place(self) -> (Size, Int, Int) { (@node, Int(@side), Int(@kind)) }
+fn Fault.place(self) -> FaultPlace { (@node, Int(@side), Int(@kind)) }
 
 // The report lists trials by this key, so the worst has the lowest.
-fn Trial.place(self) -> (Int, Int, (Size, Int, Int)) { (Int(@outcome), -@left, @fault.place()) }
+fn Trial.place(self) -> (Int, Int, Bool, FaultPlace, FaultPlace) {
+  has_two_faults = @kept is not none
+  (Int(@outcome), -@left, has_two_faults, (@kept else @fault).place(), @fault.place())
+}
 
-fn untried(flow: Workflow, listed: [Trial]) -> List<Text> {
-  tried = Set.of(listed.map(trial => trial.fault.node))
+// Each step that got a fault has a listed trial in which that's the last fault.
+fn untried(flow: Workflow, plan: Plan, listed: [Trial]) -> List<Text> {
+  tried = Set.of(listed.map(trial => (trial.fault.node, trial.fault.side)))
   var steps = List<Text>()
   for at, node in flow.nodes {
-    if node.kind is :action(action) and not tried.has(at) { steps.push(action.forward.name) }
+    :action(action) = node.kind else continue
+    if not tried.has((at, :forward)) { steps.push(action.forward.name) }
+    if plan.tries_undos and action.undo is :step(undo) and not tried.has((at, :undo)) {
+      steps.push(undo.name)
+    }
   }
 
   steps
