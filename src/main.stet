@@ -125,6 +125,20 @@ fn main() -> u8 {
     or run_sweep called
     or run failed _
     or any engine.rehearse returned rehearsal { is_told_by(rehearsal, result) }
+
+  // A sweep exits with 0 or 1 only if every rehearsal in it was clean, and with 0 only if they all
+  // completed.
+  claim if run_sweep returned _ and result != 3 {
+    not engine.rehearse failed _ and every engine.rehearse returned rehearsal {
+      is_told_by(rehearsal, 0) or is_told_by(rehearsal, result)
+    }
+  }
+
+  // Nor does it raise a false alarm.
+  claim not run_sweep returned _
+    or (engine.rehearse failed _ and result == 3)
+    or any engine.rehearse returned rehearsal { is_told_by(rehearsal, result) }
+
   claim if run failed _ or run_sweep failed _ { result == 2 }
 
   options = cli.read<Options>("rehearse") catch e { return cli.report(e) }

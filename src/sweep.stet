@@ -42,11 +42,32 @@ type Sweeper {
   undo_trials: Map<Fault, Trial> = Map(),  // just the worst so far for each fault
 }
 
+// The exit code of a rehearsal by itself.
+spec fn code_of(rehearsal: Rehearsal) -> Int {
+  if rehearsal.ending == :stuck or not findings.is_tidy(rehearsal) { return 3 }
+  if rehearsal.ending == :completed { 0 } else { 1 }
+}
+
+// Whether this is the highest of `least` and the codes of the rehearsals that have been made, where
+// one that was refused counts as 3.
+spec fn is_highest(code: Int, least: Int) -> Bool {
+  code >= least
+    and (every engine.rehearse returned rehearsal { code >= code_of(rehearsal) })
+    and (code == 3 or not engine.rehearse failed _)
+    and (code == least
+      or (code == 3 and engine.rehearse failed _)
+      or any engine.rehearse returned rehearsal { code == code_of(rehearsal) })
+}
+
 // `first` is the rehearsal of the script as it is.
 pub fn run(flow: Workflow, script: Script, first: Rehearsal, plan: Plan) -> Sweep {
+  claim is_highest(result.outcome.exit_code, code_of(first))
+
   var sweeper = Sweeper { flow, script, plan, outcome: findings.outcome(findings.verdict(first)) }
   sweeper.try_undos(none, first)
   for fault in sweeper.faults_to_try(first, :forward) {
+    invariant is_highest(sweeper.outcome.exit_code, code_of(first))
+
     rehearsal = sweeper.try_fault(none, fault)
     if rehearsal is some(base) { sweeper.try_undos(fault, base) }
   }
@@ -57,8 +78,14 @@ pub fn run(flow: Workflow, script: Script, first: Rehearsal, plan: Plan) -> Swee
 }
 
 fn Sweeper.try_undos(edit self, kept: Fault?, base: Rehearsal) {
+  claim is_highest(@outcome.exit_code, (old @outcome).exit_code)
+
   if not @plan.tries_undos { return }
-  for fault in @faults_to_try(base, :undo) { _ = @try_fault(kept, fault) }
+  for fault in @faults_to_try(base, :undo) {
+    invariant is_highest(@outcome.exit_code, (old @outcome).exit_code)
+
+    _ = @try_fault(kept, fault)
+  }
 }
 
 // Returns a fault of each kind for each step on this side that started, unless the script names it.
@@ -75,6 +102,8 @@ fn Sweeper.faults_to_try(self, base: Rehearsal, side: Side) -> List<Fault> {
 
 // Makes one trial. Returns its rehearsal, or none if that's refused.
 fn Sweeper.try_fault(edit self, kept: Fault?, fault: Fault) -> Rehearsal? {
+  claim is_highest(@outcome.exit_code, (old @outcome).exit_code)
+
   var script = copy @script
   if kept is some(earlier) { script.add(earlier.step(@flow), earlier.reply()) }
   script.add(fault.step(@flow), fault.reply())
