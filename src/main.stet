@@ -94,6 +94,14 @@ fn run(options: Options) -> Verdict {
 }
 
 fn run_sweep(options: Options, choice: sweep.Choice) -> Outcome {
+  // What's printed is the whole report on the sweep that's judged, and nothing else.
+  claim if succeeds {
+    any sweep.run(flow, _, first, _) returned swept {
+      io.printed() == wording(report.sweep_pieces(flow, first, swept), flow, first.ledger)
+        and result == swept.outcome
+    }
+  }
+
   (flow, answers) = load_inputs(options)
   first = rehearse_or_refuse(flow, answers)
   swept = sweep.run(flow, answers, first, sweep.Plan { choice, tries_undos: options.undos })

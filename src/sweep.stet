@@ -41,6 +41,7 @@ type Sweeper {
   action_trials: List<Trial> = [],
   undo_trials: Map<Fault, Trial> = Map(),  // just the worst so far for each fault
 }
+  claim every fault, trial in @undo_trials { trial.fault == fault }
 
 // The exit code of a rehearsal by itself.
 spec fn code_of(rehearsal: Rehearsal) -> Int {
@@ -59,14 +60,50 @@ spec fn is_highest(code: Int, least: Int) -> Bool {
       or any engine.rehearse returned rehearsal { code == code_of(rehearsal) })
 }
 
+spec fn harm(outcome: Outcome) -> Int {
+  match outcome {
+    :completed => 0
+    :rolled_back_cleanly => 1
+    :needs_a_person => 2
+    :stuck => 3
+    :cannot_be_rehearsed => 4
+  }
+}
+
+// Whether a line for `listed` accounts for the trial: it's the same one, or it has the same fault
+// of the same undo step and is at least as bad.
+spec fn stands_for(listed: Trial, trial: Trial) -> Bool {
+  if trial.fault.side == :forward { return listed == trial }
+  listed.fault == trial.fault
+    and (harm(listed.outcome), listed.left) >= (harm(trial.outcome), trial.left)
+}
+
+spec fn Sweeper.shows(self, trial: Trial) -> Bool {
+  if trial.fault.side == :forward { return @action_trials.has(trial) }
+  @undo_trials.get(trial.fault) is some(worst) and stands_for(worst, trial)
+}
+
+// Whether it shows each trial that's been made, as well as all that `earlier` did.
+spec fn Sweeper.hides_nothing(self, earlier: Sweeper) -> Bool {
+  (every run_trial returned made { @shows(made.0) }) and every trial: Trial {
+    if earlier.shows(trial) { @shows(trial) }
+  }
+}
+
 // `first` is the rehearsal of the script as it is.
 pub fn run(flow: Workflow, script: Script, first: Rehearsal, plan: Plan) -> Sweep {
   claim is_highest(result.outcome.exit_code, code_of(first))
+
+  // It hides nothing.
+  claim every run_trial returned made {
+    any line in result.listed { stands_for(line, made.0) }
+  }
 
   var sweeper = Sweeper { flow, script, plan, outcome: findings.outcome(findings.verdict(first)) }
   sweeper.try_undos(none, first)
   for fault in sweeper.faults_to_try(first, :forward) {
     invariant is_highest(sweeper.outcome.exit_code, code_of(first))
+    invariant every run_trial returned made { sweeper.shows(made.0) }
 
     rehearsal = sweeper.try_fault(none, fault)
     if rehearsal is some(base) { sweeper.try_undos(fault, base) }
@@ -79,10 +116,12 @@ pub fn run(flow: Workflow, script: Script, first: Rehearsal, plan: Plan) -> Swee
 
 fn Sweeper.try_undos(edit self, kept: Fault?, base: Rehearsal) {
   claim is_highest(@outcome.exit_code, (old @outcome).exit_code)
+  claim @hides_nothing(old self)
 
   if not @plan.tries_undos { return }
   for fault in @faults_to_try(base, :undo) {
     invariant is_highest(@outcome.exit_code, (old @outcome).exit_code)
+    invariant @hides_nothing(old self)
 
     _ = @try_fault(kept, fault)
   }
@@ -100,21 +139,13 @@ fn Sweeper.faults_to_try(self, base: Rehearsal, side: Side) -> List<Fault> {
   faults
 }
 
-// Makes one trial. Returns its rehearsal, or none if that's refused.
+// Makes a trial and notes it. Returns its rehearsal, or none if that's refused.
 fn Sweeper.try_fault(edit self, kept: Fault?, fault: Fault) -> Rehearsal? {
   claim is_highest(@outcome.exit_code, (old @outcome).exit_code)
+  claim @hides_nothing(old self)
 
-  var script = copy @script
-  if kept is some(earlier) { script.add(earlier.step(@flow), earlier.reply()) }
-  script.add(fault.step(@flow), fault.reply())
-  rehearsal = engine.rehearse(@flow, script) catch _ {
-    @add(Trial { kept, fault, outcome: :cannot_be_rehearsed })
-    return none
-  }
-
-  left = findings.left_behind(rehearsal)
-  outcome = findings.outcome(findings.verdict(rehearsal))
-  @add(Trial { kept, fault, outcome, left: left.size, first_left: left.first() })
+  (trial, rehearsal) = run_trial(@flow, @script, kept, fault)
+  @add(trial)
   rehearsal
 }
 
@@ -124,6 +155,35 @@ fn Sweeper.add(edit self, trial: Trial) {
 
   edit worst = @undo_trials.get_or_insert(trial.fault, trial)
   if trial.place() < worst.place() { worst = trial }
+}
+
+// A rehearsal uses up its script's answers, so each trial takes a copy.
+fn run_trial(
+  flow: Workflow,
+  take script: Script,
+  kept: Fault?,
+  fault: Fault,
+) -> (Trial, Rehearsal?) {
+  // A trial tells the truth about its one rehearsal.
+  claim engine.rehearse.calls.size == 1
+  claim result.0.kept == kept and result.0.fault == fault
+  claim (result.0.outcome == :cannot_be_rehearsed) == engine.rehearse failed _
+  claim every engine.rehearse returned rehearsal {
+    result.0.outcome.exit_code == code_of(rehearsal)
+      and (result.0.outcome == :stuck) == (rehearsal.ending == :stuck)
+      and result.0.left == findings.left_behind(rehearsal).size
+      and result.0.first_left == findings.left_behind(rehearsal).first()
+  }
+
+  if kept is some(earlier) { script.add(earlier.step(flow), earlier.reply()) }
+  script.add(fault.step(flow), fault.reply())
+  rehearsal = engine.rehearse(flow, script) catch _ {
+    return (Trial { kept, fault, outcome: :cannot_be_rehearsed }, none)
+  }
+
+  left = findings.left_behind(rehearsal)
+  outcome = findings.outcome(findings.verdict(rehearsal))
+  (Trial { kept, fault, outcome, left: left.size, first_left: left.first() }, rehearsal)
 }
 
 pub fn Fault.step(self, flow: Workflow) -> Str { flow.step(@node, @side).name }
