@@ -1,4 +1,6 @@
 // Rehearses a script again with a fault added to each step in turn, to find those that end badly.
+part proofs/sweep
+
 import ./engine { Rehearsal }
 import ./findings { Outcome }
 import ./ledger { Side }
@@ -78,18 +80,6 @@ spec fn stands_for(listed: Trial, trial: Trial) -> Bool {
     and (harm(listed.outcome), listed.left) >= (harm(trial.outcome), trial.left)
 }
 
-spec fn Sweeper.shows(self, trial: Trial) -> Bool {
-  if trial.fault.side == :forward { return @action_trials.has(trial) }
-  @undo_trials.get(trial.fault) is some(worst) and stands_for(worst, trial)
-}
-
-// Whether it shows each trial that's been made, as well as all that `earlier` did.
-spec fn Sweeper.hides_nothing(self, earlier: Sweeper) -> Bool {
-  (every run_trial returned made { @shows(made.0) }) and every trial: Trial {
-    if earlier.shows(trial) { @shows(trial) }
-  }
-}
-
 // `first` is the rehearsal of the script as it is.
 pub fn run(flow: Workflow, script: Script, first: Rehearsal, plan: Plan) -> Sweep {
   claim is_highest(result.outcome.exit_code, code_of(first))
@@ -102,7 +92,6 @@ pub fn run(flow: Workflow, script: Script, first: Rehearsal, plan: Plan) -> Swee
   var sweeper = Sweeper { flow, script, plan, outcome: findings.outcome(findings.verdict(first)) }
   sweeper.try_undos(none, first)
   for fault in sweeper.faults_to_try(first, :forward) {
-    invariant is_highest(sweeper.outcome.exit_code, code_of(first))
     invariant every run_trial returned made { sweeper.shows(made.0) }
 
     rehearsal = sweeper.try_fault(none, fault)
@@ -119,12 +108,7 @@ fn Sweeper.try_undos(edit self, kept: Fault?, base: Rehearsal) {
   claim @hides_nothing(old self)
 
   if not @plan.tries_undos { return }
-  for fault in @faults_to_try(base, :undo) {
-    invariant is_highest(@outcome.exit_code, (old @outcome).exit_code)
-    invariant @hides_nothing(old self)
-
-    _ = @try_fault(kept, fault)
-  }
+  for fault in @faults_to_try(base, :undo) { _ = @try_fault(kept, fault) }
 }
 
 // Returns a fault of each kind for each step on this side that started, unless the script names it.
