@@ -278,13 +278,13 @@ Drain is Stdout {
 
 // Puts 20 KB of text wherever the workflow or the script says LONG, and expects a report of over
 // 16 MB to be printed with 4 MB of memory.
-fn expect_little_memory(flow: Str, answers: Str, code: u8) {
+fn expect_little_memory(flow: Str, answers: Str, code: u8, options: List<Text> = []) {
   long = "x".repeat(20_000)
   var disk = FakeDisk.new()
   disk.write_file("w", flow.replace("LONG", long))
   disk.write_file("s", answers.replace("LONG", long))
   with Fs, Disk, FileInfo, FileControl = edit disk,
-      Env = FakeEnv { arguments: ["w", "s"] },
+      Env = FakeEnv { arguments: options + ["w", "s"] },
       Stdout = Drain {} {
     expect tasks.isolated(limits: tasks.Limits { memory: 4 << 20 }, () => main()) == code
     expect Stdout.size > 16 << 20
@@ -635,4 +635,19 @@ test "--undos needs a sweep" with scenarios {
   with_tool(() => {
     expect run_command("--undos w") == refusal("--undos needs --sweep (see --help)")
   })
+}
+
+test "a sweep's line can be pasted even if its steps are named like answers" with scenarios {
+  line = "  hang: fail  fail: hang  # leaves 1, first ok\n"
+  with_tool(() => {
+    write_file("w", `workflow w { do ok undo fail  do hang undo nothing }`)
+    expect run_command("--sweep both --undos w").stdout.contains("{line}\nNeeds a person")
+    expect_report(line, 3, "Left behind\n  ok  may or may not have been undone\n\n")
+  })
+}
+
+test "a sweep keeps neither a long name nor a rehearsal for each trial" {
+  actions = List.filled_by(450, at => "do a{at} undo nothing").join("\n")
+  flow = "workflow w \{ do LONG undo manually  {actions} }"
+  expect_little_memory(flow, "", 3, options: ["--sweep", "both"])
 }

@@ -83,3 +83,33 @@ expect_too_long endless-undo undo-fails a
 
 echo 'workflow w retry 999999999 { scope s limit 0s { do last undo u } }' > endless-group
 expect_too_long endless-group last-fails s
+
+# Sweeps with these arguments, and checks the exit code and the report's last line.
+expect_sweep() {
+  expected_code=$1 counts=$2 code=0
+  shift 2
+  "$PROGRAM" --sweep "$@" > out || code=$?
+  if [ "$code" != "$expected_code" ] || [ "$(tail -n 1 out)" != "Result: $counts." ]; then
+    echo "--sweep $*: expected $expected_code and '$counts', but got $code and '$(tail -n 1 out)'"
+    exit 1
+  fi
+}
+
+expect_sweep 3 '11 clean, 1 NOT clean' fail "$onboarding"
+grep -qx '  send_welcome: fail  # leaves 10, first countersign_contract' out
+
+expect_sweep 1 '1001 clean, 0 NOT clean' fail deep
+
+# Over 10,000 trials, of which one is listed for each fault.
+{
+  echo 'workflow w {'
+  seq 100 | sed 's/.*/do a& undo u&/'
+  echo 'do last undo nothing }'
+} > chain
+expect_sweep 3 '101 clean, 301 NOT clean' both --undos chain
+grep -qx '  last: fail  u100: hang  # leaves 100, first a100' out
+
+# Each trial has the whole limit on lines to itself.
+expect_sweep 1 '1 clean, 0 NOT clean' fail just-under
+expect_sweep 3 '0 clean, 1 NOT clean' fail just-over
+grep -qx "Can't be rehearsed" out
