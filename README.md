@@ -6,10 +6,12 @@ the undo steps taken, what's left behind and what needs a person's attention. No
     stet build
     tmp/main examples/order.flow examples/order.script
     echo 'deploy_site: fail' | tmp/main examples/onboarding.flow -
+    tmp/main --sweep both examples/onboarding.flow
 
 With no script, every step answers `ok`, which may still come too late for a timeout or a limit.
 The exit code is 0 if the workflow completed, 1 if it was cleanly rolled back, 2 if it couldn't be
-rehearsed, and 3 if it needs a person's attention.
+rehearsed, and 3 if it needs a person's attention. To try every step's failure in one run, see
+[Sweeps](#sweeps).
 
 A timeline may have at most 1,000,000 lines, not counting its heading. A rehearsal that would have
 more is refused as too long, with no report. A large `retry` isn't an error in itself.
@@ -113,6 +115,53 @@ answer repeats for ever, so `times` on it is refused. A step that isn't named an
 An answer is `ok`, `fail` with an optional reason, or `hang`, which never comes. A step that fails
 is taken to have had no effect. examples/ has four scripts for onboarding.flow.
 
+## Sweeps
+`--sweep KIND` tries a fault in every action's step, and shows the worst first. KIND is `fail`, `hang`
+or `both`. Add `--undos` to try the undo steps too. For the workflow above,
+
+    tmp/main --sweep fail --undos examples/order.flow
+
+prints this in place of the usual report:
+
+    Without faults: order completed.
+
+    Needs a person
+      charge_card: fail  void_label: fail  # leaves 2, first print_label
+      print_label: fail  refund_card: fail  # leaves 2, first charge_card
+      charge_card: fail  release_stock: fail  # leaves 1, first reserve_stock
+
+    Cleanly rolled back
+      reserve_stock: fail
+      charge_card: fail
+      print_label: fail
+      book_courier: fail
+
+    Not tried
+      cancel_courier
+
+    Result: 4 clean, 3 NOT clean.
+
+A fault is a script line, so it holds for every attempt. A trial is a fresh rehearsal of the script,
+if there is one, with faults added. A step that the script names never gets a fault.
+
+1. The script is first rehearsed as it is. If that's refused, so is the sweep.
+2. Each action whose step started in it gets a trial for each kind of fault. These are all listed.
+3. With `--undos`, each undo step that started in the first rehearsal or in one of those trials gets
+   one more for each kind, which keeps the fault that it already had. For each undo step and kind of
+   fault, only the worst trial is listed.
+
+The headings, worst first, are "Can't be rehearsed" (it's too long, or would outlast the clock),
+"Stuck", "Needs a person", "Cleanly rolled back" and "Completed". Only the last two are clean. Under
+each, trials that leave more behind come first. A comment says how many actions that is, and which to
+deal with first. To see a trial's whole report, paste its line into the script. "Not tried" names the
+actions' steps, and with `--undos` the undo steps, that never got a fault.
+
+The exit code is the highest among the first rehearsal and the trials, and a trial that can't be
+rehearsed counts as 3.
+
+A sweep of 200 actions in a row takes about 2s with `--sweep both --undos`, and one of 500 about 40s.
+As parallel branches, 200 take over 20s.
+
 ## What's proved
 A step starts only if a ledger (src/ledger.stet) accepts it, and the report is made from that ledger.
 The proofs start from the workflow as the parser hands it over, and from each step's outcome as the
@@ -132,11 +181,18 @@ workflow and script:
   back" just when it was rolled back and something may still be in effect. It's a plain "completed"
   or "cleanly rolled back" only if no attempt at an undo step failed or timed out, and nothing is
   left behind.
-- Once the report has been printed, the exit code is 0 or 1 just for those two clean verdicts, and
+- Once the usual report has been printed, the exit code is 0 or 1 just for those two clean verdicts, and
   otherwise 3. The report is of the same rehearsal as the exit code. A run that stops with an error
   message exits with 2. The proof leaves out `--help` and a mistaken command line.
 - A rehearsal that's reported has at most 1,000,000 entries in its ledger. That the timeline has one
   line for each is only tested.
+- Once a sweep's report has been printed, the exit code is the highest that any of its rehearsals
+  would have alone, counting a refused one as 3. So it's 0 or 1 only if they were all clean.
+- A trial's heading, its count of what's left behind and the first of those are true of the rehearsal
+  that was made for it. That this rehearsal had just the script and the line's faults is only tested.
+- Each trial that a sweep makes is in its list, unless it has a fault in an undo step, and the list
+  has one with that same fault under a worse heading, or under the same one and leaving at least as
+  much behind. Which trials it makes is only tested.
 
 ## What's checked on every run
 The proofs take the engine's word for how the workflow ended, and for what its rollbacks went
@@ -159,7 +215,10 @@ through. Before anything is printed, that word is checked against the ledger, an
 - That a rehearsal is only refused as too long if it is, and by the right name.
 - That retries don't fill the memory, even with long names and reasons.
 - That passing over actions never makes an optional group's rollback late.
-- The words of the report, including how the list of what's left behind and the verdict are printed.
+- That a sweep makes the trials that it should, lists them in order and names what wasn't tried.
+- That a sweep's line, pasted into the script, ends as the sweep says.
+- The words of the reports, including how the list of what's left behind, the verdict and a sweep's
+  list are printed.
 - That the program doesn't panic.
 
 Besides examples, the tests run random workflows through the parser and read the printed reports:
@@ -170,3 +229,5 @@ Besides examples, the tests run random workflows through the parser and read the
 - src/model.tests compares seven thousand timelines, line by line, with a plain model's. Most are
   drawn with parallel groups, and with limits that tie with other events. The "not retried" and "not
   resumed" lines are left out, and only examples check those.
+- src/sweep.tests sweeps about two thousand, and compares each report and exit code with those of a
+  plain model, which writes out every trial's script. It also rehearses each listed line by itself.
