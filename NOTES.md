@@ -1,7 +1,10 @@
 # Notes
 
 ## Open questions
-None.
+- Should a rollback undo an action whose failure was tolerated? The workflow "goes on just as if the
+  step had succeeded", but the step failed, and rule 1 only lets a completed action be undone. So it
+  isn't undone: after "already exists", `delete_account` would delete an account that this workflow
+  didn't make.
 
 ## Rules that must always hold
 1. Only an action that completed is undone.
@@ -23,10 +26,16 @@ None.
 15. A sweep hides nothing. A trial goes unlisted only if one that's at least as bad is listed for the
     same fault of the same undo step.
 16. A sweep exits with 0 or 1 only if every rehearsal in it was clean.
+17. Only a failure with one of that step's own reasons is ever tolerated.
+18. A step whose failure was tolerated is never attempted again.
 
 By rules 1, 3 and 4, an action that can't be undone holds back those before it, and a step that timed
 out is neither retried nor undone. An action that says `undo nothing` is never in effect, so it holds
 nothing back and isn't listed, even if it timed out.
+
+An action whose failure was tolerated lets the workflow go on, but it hasn't completed, and like any
+that failed, it had no effect. So by rules 1, 7 and 8 it isn't undone, holds nothing back and isn't
+listed, even if it says `undo manually` or the workflow is stuck.
 
 The list in rules 6 and 8 is in a rehearsal's own report. For each trial, a sweep gives that list's
 size and its first action, and by rule 14 the trial's line brings up the rest.
@@ -38,6 +47,8 @@ size and its first action, and by rule 14 the trial's line brings up the rest.
 - Every action has to say how it's undone, and a group can't be empty.
 - Steps, undo steps and groups all have different names. A name starts with an ASCII letter, goes on
   with letters, digits, `_`, `-` or `.`, and isn't a keyword.
+- A `tolerate` may give the same reason twice. Spaces count in a reason, and one that's only spaces
+  isn't empty.
 - A comment ends at any line break, including a bare CR. A vertical tab and Unicode's own line breaks
   are then refused. Only LFs count towards an error's line number.
 - Groups nest at most 1,000 deep, which keeps the program within its stack.
@@ -57,7 +68,8 @@ size and its first action, and by rule 14 the trial's line brings up the rest.
   the end of a wait that's cut short. So if an optional group fails at the very moment of an outer
   limit, while another of its branches is waiting to retry, the limit comes before its rollback has
   begun, even if there's nothing to undo.
-- A step that succeeds during a grace has completed, but its group has still failed.
+- A step that succeeds during a grace has completed, but its group has still failed. A failure can
+  be tolerated during a grace too, and that doesn't save the group either.
 - An answer that would come after a timeout or a grace is never seen.
 - Limits don't apply to undo steps. Only their own timeouts do.
 - A timed-out step rules out the retries of the groups around it, up to the nearest optional one.
