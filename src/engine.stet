@@ -72,7 +72,7 @@ spec fn undoes_in_order(nodes: [Node], entries: [Entry]) -> Bool {
           and workflow.is_action(nodes, undo.node)
           and workflow.follows(nodes, later, undo.node)
           and workflow.has_undo(nodes, later) {
-        ledger.happened(entries, earlier, at, later, :forward, :failed)
+        ledger.has_failed(entries, earlier, at, later)
           or ledger.happened(entries, 0, at, later, :undo, :succeeded)
       }
     }

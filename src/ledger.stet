@@ -8,7 +8,8 @@ part proofs/ledger
 pub type Side = forward | undo
 
 // A step that fails is taken to have had no effect. Nobody knows whether an unanswered one had any.
-pub type Move = started | succeeded | failed | unanswered
+// A tolerated failure had no effect either, but the step isn't tried again.
+pub type Move = started | succeeded | failed | tolerated | unanswered
 
 pub type Event = step(Side, Move) | remark
 
@@ -38,12 +39,22 @@ pub type Ledger {
     }
   }
 
-  // Once a step has succeeded or gone unanswered, it never moves again. So a retry doesn't repeat a
-  // success, and no action is undone twice.
+  // Once a step has succeeded, gone unanswered or had its failure tolerated, it never moves again.
+  // So a retry doesn't repeat a success, and no action is undone twice.
   claim every at, entry in @entries {
     if entry.event is :step(side, _) {
       not happened(@entries, 0, at, entry.node, side, :succeeded)
         and not happened(@entries, 0, at, entry.node, side, :unanswered)
+        and not happened(@entries, 0, at, entry.node, side, :tolerated)
+    }
+  }
+
+  // No undo step's failure is tolerated. Nor does an undo step ever run for an action whose failure
+  // was, since it would remove what was there before the workflow.
+  claim every entry in @entries {
+    if entry.event is :step(:undo, move) {
+      move != :tolerated
+        and not happened(@entries, 0, @entries.size, entry.node, :forward, :tolerated)
     }
   }
 
@@ -84,6 +95,12 @@ pub spec fn happened(
   any at, entry in entries { from <= at < to and says(entry, node, side, move) }
 }
 
+// Whether one of the entries in `from..to` says that the action failed, tolerated or not.
+pub spec fn has_failed(entries: [Entry], from: Int, to: Int, node: Int) -> Bool {
+  happened(entries, from, to, node, :forward, :failed)
+    or happened(entries, from, to, node, :forward, :tolerated)
+}
+
 // If the entry at `at` starts an action that needs undoing, then before `to` that attempt
 // has failed, or the action has been undone.
 pub spec fn leaves_nothing(roles: [Role], entries: [Entry], at: Int, to: Int) -> Bool {
@@ -91,7 +108,7 @@ pub spec fn leaves_nothing(roles: [Role], entries: [Entry], at: Int, to: Int) ->
   role = roles.get(entry.node) else return false
   entry.event != :step(:forward, :started)
     or not role.needs_undo
-    or happened(entries, at, to, entry.node, :forward, :failed)
+    or has_failed(entries, at, to, entry.node)
     or happened(entries, 0, to, entry.node, :undo, :succeeded)
 }
 
@@ -119,8 +136,7 @@ pub fn Ledger.is_in_effect(self, node: Size) -> Bool {
 
   latest = @latest[node]
   @roles[node].needs_undo
-    and latest.forward is not none
-    and latest.forward != :failed
+    and latest.forward is some(:started | :succeeded | :unanswered)
     and latest.undo != :succeeded
 }
 
@@ -141,6 +157,7 @@ pub fn Ledger.blocker(self, node: Size) -> Size? {
 
 fn Ledger.allows(self, node: Size, side: Side, move: Move) -> Bool {
   latest = @latest_move(node, side)
+  if side == :undo and move == :tolerated { return false }
   if move != :started { return latest == :started }
   if latest is not none and latest != :failed { return false }
 

@@ -18,7 +18,7 @@ fn Ledger.attempt(edit self, node: Size, side: Side, ending: Move) -> Bool {
 
 test "a step is only tried again after it has failed" {
   var ledger = diamond()
-  ending = each(Move.succeeded, Move.failed, Move.unanswered)
+  ending = each(Move.succeeded, Move.failed, Move.tolerated, Move.unanswered)
   expect ledger.accepts(0, :forward, :started)
   expect not ledger.accepts(0, :forward, :started)
   expect ledger.accepts(0, :forward, ending)
@@ -27,7 +27,7 @@ test "a step is only tried again after it has failed" {
 
 test "only a completed action is undone, and only once" {
   var ledger = diamond()
-  ending = each(Move.succeeded, Move.failed, Move.unanswered)
+  ending = each(Move.succeeded, Move.failed, Move.tolerated, Move.unanswered)
   expect not ledger.accepts(0, :undo, :started)
   expect ledger.attempt(0, :forward, ending)
   expect ledger.attempt(0, :undo, :succeeded) == (ending == :succeeded)
@@ -51,4 +51,18 @@ test "an action that may have happened holds back the ones before it" {
   expect ledger.attempt(0, :forward, :succeeded)
   expect ledger.attempt(1, :forward, :unanswered)
   expect not ledger.accepts(0, :undo, :started)
+}
+
+test "an action whose failure was tolerated isn't in effect, and holds nothing back" {
+  var ledger = diamond()
+  expect ledger.attempt(0, :forward, :succeeded)
+  expect ledger.attempt(1, :forward, :failed) and ledger.attempt(1, :forward, :tolerated)
+  expect not ledger.is_in_effect(1)
+  expect ledger.accepts(0, :undo, :started)
+}
+
+test "an undo step's failure is never tolerated" {
+  var ledger = diamond()
+  expect ledger.attempt(0, :forward, :succeeded) and ledger.accepts(0, :undo, :started)
+  expect not ledger.accepts(0, :undo, :tolerated)
 }

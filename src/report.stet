@@ -33,6 +33,7 @@ table verb(side: Side, move: Move) -> Str {
   :undo    | :succeeded  => "undid"
   :undo    | :failed     => "FAILED to undo"
   :undo    | :unanswered => "TIMED OUT undoing"
+  _        | :tolerated  => "FAILED, but tolerated"
 }
 
 // The widths of a timeline's first two columns.
@@ -233,6 +234,7 @@ fn concern(flow: Workflow, record: Ledger, node: Size, is_left: Bool) -> Text? {
       :started | :unanswered => "{undo.name} never answered. Find out whether {name} was undone."
       :failed => "{undo.name} failed. Undo {name} by hand."
       :succeeded => none
+      :tolerated => panic("the ledger never tolerates an undo step's failure")
     }
   }
 }

@@ -7,8 +7,7 @@ spec fn latest_of(latest: [Latest], node: Int, side: Side) -> Move? {
 
 spec fn has_unfailed_attempt(entries: [Entry], node: Int) -> Bool {
   any at, entry in entries {
-    says(entry, node, :forward, :started)
-      and not happened(entries, at, entries.size, node, :forward, :failed)
+    says(entry, node, :forward, :started) and not has_failed(entries, at, entries.size, node)
   }
 }
 
@@ -18,9 +17,12 @@ spec fn is_summary(latest: [Latest], entries: [Entry]) -> Bool {
     if entry.event is :step(side, move) {
       now = latest_of(latest, entry.node, side)
       now is not none
-        and (if move is :succeeded | :unanswered { now == move })
+        and (if move is :succeeded | :tolerated | :unanswered { now == move })
         and (if move == :started and now == :failed {
           happened(entries, at, entries.size, entry.node, side, :failed)
+        })
+        and (if move == :started and now == :tolerated {
+          happened(entries, at, entries.size, entry.node, side, :tolerated)
         })
     }
   })
@@ -32,7 +34,7 @@ spec fn is_summary(latest: [Latest], entries: [Entry]) -> Bool {
           happened(entries, 0, entries.size, node, :undo, :succeeded)
         })
         and (if both.undo is not none { both.forward == :succeeded })
-        and (if both.forward is not none and both.forward != :failed {
+        and (if both.forward is some(:started | :succeeded | :unanswered) {
           has_unfailed_attempt(entries, node)
         })
     }
