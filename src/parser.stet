@@ -1,4 +1,5 @@
 // Reads a workflow's text. README.md describes the language.
+import ./ledger { Side }
 import ./reader { Reader }
 import ./workflow { Action, Group, Limit, Order, Retry, Step, Undo, Workflow }
 
@@ -74,7 +75,7 @@ fn Parser.child(edit self, parent: Size, depth: Int) {
   claim workflow.grew_inside(old @flow.nodes, @flow.nodes, parent)
 
   if @input.eat_keyword("do") {
-    forward = @step()
+    forward = @step(:forward)
     undo = @undo(forward.name)
     _ = @flow.add(parent, :action(Action { forward, undo }))
   } else if @input.eat_keyword("scope") {
@@ -93,18 +94,25 @@ fn Parser.undo(edit self, action: Str) -> Undo {
 
   if @input.eat_keyword("nothing") { return :nothing }
   if @input.eat_keyword("manually") { return :manually }
-  :step(@step())
+  :step(@step(:undo))
 }
 
-fn Parser.step(edit self) -> Step {
+fn Parser.step(edit self, side: Side) -> Step {
   var step = Step { name: @new_name() }, given = Set<Text>()
   loop {
+    mark = @input.mark()
     if @input.eat_setting("takes", edit given) {
       step.takes = @input.span()
     } else if @input.eat_setting("timeout", edit given) {
       step.timeout = @input.span()
     } else if @input.eat_setting("retry", edit given) {
       step.retry = @retry()
+    } else if @input.eat_setting("tolerate", edit given) {
+      if side == :undo {
+        fail @input.error_at(mark, "an undo step can't tolerate a failure")
+      }
+
+      step.tolerated = @reasons()
     } else {
       return step
     }
@@ -117,4 +125,16 @@ fn Parser.retry(edit self) -> Retry {
   wait = @input.span()
   backoff = if @input.eat_keyword("backoff") { @input.number(least: 1) } else { 1 }
   Retry { count, wait, backoff }
+}
+
+// An empty reason would match a `fail` that gives none.
+fn Parser.reasons(edit self) -> Set<Text> {
+  var reasons = Set<Text>()
+  loop {
+    mark = @input.mark()
+    reason = @input.quoted_text() else fail @input.expected("a reason in quotes")
+    if reason.is_empty() { fail @input.error_at(mark, "a reason can't be empty") }
+    reasons.add(reason)
+    if not @input.eat_symbol(",") { return reasons }
+  }
 }

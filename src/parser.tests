@@ -48,3 +48,46 @@ expect problem(`workflow w { do a retry 1 wait 1s backoff 0 undo b }`)
 
 expect problem(`workflow w optional { do a undo b }`)
   == "1:10 the workflow itself can't be optional"
+
+test "`tolerate` goes anywhere among a step's settings" {
+  var settings: List<Text> = ["takes 2s", "retry 1 wait 5s", "timeout 3s"]
+  settings.insert(each(0..4), `tolerate "a, b" , " #é ", "a, b",  # a comment` + "\n\" \"")
+  flow = parse("workflow w \{ do a {settings.join(" ")} undo b }")
+  expect flow.step(1, :undo) == Step { name: "b" }
+  expect flow.step(1, :forward) == Step {
+    name: "a",
+    takes: 2000,
+    timeout: 3000,
+    retry: Retry { count: 1, wait: 5000 },
+    tolerated: Set.of(["a, b", " #é ", " "]),
+  }
+}
+
+test "`tolerate` needs reasons that are quoted and aren't empty, and is given once" {
+  (setting, message) = each(
+    (`tolerate`, "1:28 expected a reason in quotes, but found `undo`"),
+    (`tolerate x`, "1:28 expected a reason in quotes, but found `x`"),
+    (`tolerate "x",`, "1:33 expected a reason in quotes, but found `undo`"),
+    (`tolerate ""`, "1:28 a reason can't be empty"),
+    (`tolerate "x", ""`, "1:33 a reason can't be empty"),
+    ("tolerate \"x\n\"", "1:30 expected a closing quote"),
+    (`tolerate "x" tolerate "y"`, "1:32 `tolerate` is given twice"),
+  )
+
+  expect problem("workflow w \{ do a {setting} undo b }") == message
+}
+
+test "`tolerate` is only for an action's step, and isn't a name" {
+  (body, message) = each(
+    (`do a undo b tolerate "x"`, "1:26 an undo step can't tolerate a failure"),
+    (`do a undo nothing tolerate "x"`, "1:32 expected `do`, `scope`, `parallel` or"),
+    (`do a undo manually tolerate "x"`, "1:33 expected `do`, `scope`, `parallel` or"),
+    (`scope s tolerate "x" { do a undo b }`, "1:22 expected `optional`, `retry`, `limit` or"),
+    (`do tolerate undo b`, "1:17 expected a name, but `tolerate` is a keyword"),
+  )
+
+  expect problem("workflow w \{ {body} }").starts_with(message)
+}
+
+expect problem(`workflow w tolerate "x" { do a undo b }`)
+  == "1:12 expected `optional`, `retry`, `limit` or `\{`, but found `tolerate`"

@@ -7,7 +7,7 @@ const word_bytes = ascii_set_where(c => c is 'a'..='z' | 'A'..='Z' | '0'..='9' |
 // Line breaks mean nothing, so a name that was also a keyword could be read in two ways.
 const keywords: List<Text> = [
   "workflow", "scope", "parallel", "optional", "do", "undo", "nothing", "manually", "takes",
-  "timeout", "limit", "grace", "retry", "wait", "backoff", "after", "times",
+  "timeout", "limit", "grace", "retry", "wait", "backoff", "tolerate", "after", "times",
 ]
 
 pub type Reader { input: scan.Scanner }

@@ -17,7 +17,13 @@ pub fn Retry.wait_after(self, attempts: Int) -> Millis? {
 }
 
 // Something that the workflow asks the outside world to do, and that the script answers.
-pub data Step { name: Text, takes: Millis = 1000, timeout: Millis? = none, retry: Retry = Retry {} }
+pub data Step {
+  name: Text,
+  takes: Millis = 1000,
+  timeout: Millis? = none,
+  retry: Retry = Retry {},
+  tolerated: Set<Text> = Set(),  // the reasons for which it may fail harmlessly
+}
 
 pub type Undo = step(Step) | nothing | manually
 
