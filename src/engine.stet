@@ -149,14 +149,14 @@ fn Rehearsal.is_borne_out(self, flow: Workflow) -> Bool {
   }
 }
 
-// A rollback takes in all of the workflow or of an optional group. Any other action has succeeded,
-// and nothing has tried to undo it.
+// A rollback takes in all of the workflow or of an optional group. Any other action has succeeded
+// or had its failure tolerated, and nothing has tried to undo it.
 fn Rehearsal.is_settled(self, flow: Workflow, node: Size) -> Bool {
   if flow.nodes[node].parent is some(parent) and @unwound.has(parent) { return @unwound.has(node) }
   if @unwound.has(node) { return flow.rolls_itself_back(node) }
 
   flow.nodes[node].kind is :group(_)
-    or (@ledger.latest_move(node, :forward) == :succeeded
+    or (@ledger.latest_move(node, :forward) is some(:succeeded | :tolerated)
       and @ledger.latest_move(node, :undo) is none)
 }
 
@@ -276,10 +276,12 @@ fn Engine.end_attempt_after(edit self, node: Size, delay: Millis, move: Move, de
 }
 
 fn Engine.end_attempt(edit self, node: Size) {
-  (move, detail) = @progress[node].coming.take() else panic("an answer's alarm is set with it")
+  (coming, detail) = @progress[node].coming.take() else panic("an answer's alarm is set with it")
+  is_harmless = coming == :failed and @flow.step(node, @side(node)).tolerated.has(detail)
+  move: Move = if is_harmless { :tolerated } else { coming }
   @record(node, move, detail)
 
-  if move == :succeeded {
+  if move is :succeeded | :tolerated {
     return @end(node, if @side(node) == :forward { :finished } else { :unwound })
   }
 

@@ -330,3 +330,31 @@ test "a rollback that's too wide, too narrow or missing isn't believed" {
   expect not is_believed("a: fail", :completed, [])
   expect not is_believed("d: fail", :rolled_back, [0, 2, 3, 4, 5])
 }
+
+const lenient = `do a undo A  do b takes 5s retry 1 tolerate "dup" undo B  do c undo C`
+
+test "a rollback passes over a tolerated failure, but undoes that step if it succeeded" {
+  expect starts(lenient, `b: fail "dup"  c: fail`) == "0s a, 1s b, 6s c, 7s A: rolled_back"
+  expect starts(lenient, "c: fail") == "0s a, 1s b, 6s c, 7s B, 8s A: rolled_back"
+}
+
+test "a failure is tolerated at a limit's very moment, and in a grace without saving its group" {
+  body = `do a takes 2s tolerate "dup" undo A`
+  told = "0s a started, 2s a tolerated"
+  expect moves(body, `a: fail "dup"`, "limit 2s") == "{told}: completed"
+  expect moves(body, `a: fail "dup"`, "limit 1s grace 1s") == "{told}: rolled_back"
+}
+
+test "a step that's cut off isn't tolerated, whatever its reasons" {
+  body = `do a takes 2s tolerate "dup", "cut off by w's limit" undo A`
+  expect moves(body, `a: fail "dup"`, "limit 1s") == "0s a started, 1s a unanswered: rolled_back"
+}
+
+test "a failure that's tolerated after another branch has failed isn't tried again on a resume" {
+  body = "parallel p retry 1 \{ do x takes 2s undo X  scope s \{ {lenient} } }"
+  expect starts(body, `x: fail, ok  b: fail "dup", ok`) == "0s x, 0s a, 1s b, 6s x, 6s c: completed"
+}
+
+test "a step's reasons don't cover its undo step" {
+  expect moves(lenient, `c: fail  B: fail "dup"`).ends_with("8s B failed: rolled_back")
+}

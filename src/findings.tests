@@ -32,3 +32,10 @@ expect judged(extras, "c: fail") == "completed"
 expect judged(extras, "c: fail  B: fail") == "completed_with_undo_trouble b"
 expect judged(extras, "c: fail  B: fail, ok") == "completed_with_undo_trouble"
 expect judged(extras, "c: fail  B: fail  d: fail") == "not_fully_rolled_back b a"
+
+const lenient = `do a undo A  do b tolerate "dup" undo manually  do c undo C`
+
+expect judged(lenient, `b: fail "dup"`) == "completed"
+expect judged(lenient, `b: fail "dup"  c: fail`) == "rolled_back_cleanly"
+expect judged(lenient, `b: fail "dup"  c: fail  A: fail`) == "not_fully_rolled_back a"
+expect judged(lenient, `b: fail "dup"  c: hang`) == "stuck c a"
