@@ -58,7 +58,8 @@ type Model {
   sample: read Sample,
   lines: List<(Instant, Text)> = [],
   attempts: Map<Text, Int> = Map(),
-  done: Set<Size> = Set(),  // A group that has been rolled back counts as done.
+  done: Set<Size> = Set(),       // A group that has been rolled back counts as done.
+  tolerated: Set<Size> = Set(),  // These are done, but had no effect.
   timed_out: Set<Size> = Set(),
   rolled_back: Set<Size> = Set(),
   left_behind: Set<Size> = Set(),
@@ -114,7 +115,14 @@ fn Model.call(edit self, call: Call, id: Size, from: Instant, bounds: Bounds) ->
       return Run { end: now, failed_at: now, timed_out_at: now }
     }
 
-    @say(now, "{call.name} {if cue.word == "ok" { success } else { failure }}")
+    reason: Text = if cue.reason is some(given) { " ({given})" } else { "" }
+    if call.tolerates(cue) {
+      @say(now, "{call.name} FAILED, but tolerated{reason}")
+      @tolerated.add(id)
+      return Run { end: now, is_done: true }
+    }
+
+    @say(now, "{call.name} {if cue.word == "ok" { success } else { failure }}{reason}")
     if cue.word == "ok" { return Run { end: now, is_done: true } }
     if attempt > call.retries.count or now >= bounds.stop {
       return Run { end: now, failed_at: now }
@@ -222,6 +230,7 @@ fn Model.undo(edit self, id: Size, from: Instant) -> Instant {
   }
 
   if part.forward is none { return end.then(0, :pass, id) }
+  if @tolerated.has(id) { return end }
   if not part.needs_undo() or not (@done.has(id) or @timed_out.has(id)) { return end }
   is_held_back = @left_behind.any(other => @sample.follows(other, id))
   if @done.has(id) and not is_held_back and part.undo is some(call) {
@@ -238,8 +247,8 @@ fn Model.undo(edit self, id: Size, from: Instant) -> Instant {
 
 // Compares every line of the timeline, except those on what wasn't retried or resumed. The reason
 // why an action wasn't undone is left to rules.tests.
-fn compare(seed: Int, style: Style) {
-  sample = Sample(seed, style)
+fn compare(seed: Int, style: Style, is_lenient: Bool = false) {
+  sample = Sample(seed, style, is_lenient)
   var model = Model { sample }
   _ = model.run(0, Instant { ms: 0 }, Bounds {})
   model.lines.sort_with((a, b) => a.0 < b.0)
@@ -269,6 +278,11 @@ test "and when optional groups often fail at the very moment of a limit" {
   for seed in 0..2000 { compare(seed, :crowded) }
 }
 
+test "and when steps tolerate some of their failures" {
+  set_time_limit(120s)
+  for seed in 0..2000 { compare(seed, Style.all[seed % 4], is_lenient: true) }
+}
+
 test "and for any other seed" (seed: Int) {
-  compare(seed, each(Style.tangled, Style.troubled, Style.crowded))
+  compare(seed, each(Style.tangled, Style.troubled, Style.crowded), each(false, true))
 }

@@ -2,7 +2,7 @@
 import ./engine { TooLong }
 import ./samples { Call, Line, Sample, Style }
 
-type State = untried | running | succeeded | failed | timed_out
+type State = untried | running | succeeded | failed | tolerated | timed_out
 
 // What the timeline has said so far about one step.
 data Seen { state: State = :untried, attempts: Int = 0, since: Int = 0 }
@@ -55,7 +55,7 @@ fn Audit.check_start(self, id: Size, at: Int) {
   for other in @actions() {
     if @sample.follows(other, id) { expect @forward[other].state == :untried }
     if @sample.follows(id, other) {
-      expect @forward[other].state == :succeeded or @is_dropped(other)
+      expect @forward[other].state is :succeeded | :tolerated or @is_dropped(other)
       expect @forward[other].state != :running and @undo[other].state != :running
     }
   }
@@ -81,7 +81,11 @@ fn Seen.take_in(edit self, line: Line, call: Call) {
   if line.what.starts_with("TIMED OUT") {
     expect cue.word == "hang" or took < cue.after
     @state = :timed_out
+  } else if call.tolerates(cue) {
+    expect took == cue.after and line.what == "FAILED, but tolerated ({cue.reason else ""})"
+    @state = :tolerated
   } else {
+    expect not line.what.contains("tolerated")
     @state = if line.what.starts_with("FAILED") { :failed } else { :succeeded }
     expect took == cue.after and cue.word == if @state == :failed { "fail" } else { "ok" }
   }
@@ -176,8 +180,8 @@ fn Audit.outermost_dropped(self) -> List<Text> {
 }
 
 // Checks the report for one sample, and returns it.
-fn audit(seed: Int, style: Style) -> Text {
-  sample = Sample(seed, style)
+fn audit(seed: Int, style: Style, is_lenient: Bool = false) -> Text {
+  sample = Sample(seed, style, is_lenient)
   printed = sample.report()
   unseen = List.filled(sample.parts.size, Seen {})
   var checks = Audit { sample, forward: unseen, undo: unseen }
@@ -218,14 +222,14 @@ fn audit(seed: Int, style: Style) -> Text {
     == if has_completed { checks.outermost_dropped() } else { [] }
   if has_completed {
     expect checks.actions()
-      .all(id => checks.forward[id].state == :succeeded or checks.is_dropped(id))
+      .all(id => checks.forward[id].state is :succeeded | :tolerated or checks.is_dropped(id))
   }
 
   printed
 }
 
 test "a random workflow keeps every rule" (seed: Int) {
-  _ = audit(seed, each(Style.tangled, Style.troubled, Style.crowded))
+  _ = audit(seed, each(Style.tangled, Style.troubled, Style.crowded), each(false, true))
 }
 
 test "so do a thousand more, which between them end in every way and give every reason" {
@@ -264,6 +268,19 @@ test "so do a thousand more, which between them end in every way and give every 
 test "and two thousand in which many steps fail or time out" {
   set_time_limit(120s)
   for seed in 0..2000 { _ = audit(seed, :troubled) }
+}
+
+test "and two thousand whose steps tolerate failures, which then end in every way" {
+  set_time_limit(120s)
+  var results = Set<Text>()
+  for seed in 0..2000 {
+    printed = audit(seed, Style.all[seed % 4], is_lenient: true)
+    if printed.contains("but tolerated") {
+      results.add(printed.lines().last() else panic("a report isn't empty"))
+    }
+  }
+
+  expect results.size == 6
 }
 
 test "a rehearsal is reported in full, or refused at its first line too many" (seed: Int) {

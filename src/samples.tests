@@ -8,10 +8,18 @@ import ./script
 import ./spans
 
 const minute = 60_000
+const reasons: List<Text> = ["busy", "dup", "Dup", "dup key", "no answer in 2m"]
 
 pub data Retries { count: Int, wait: Int, backoff: Int }
-pub data Cue { word: Text, after: Int }  // The word is ok, fail or hang.
-pub data Call { name: Text, timeout: Int?, retries: Retries, cues: List<Cue> }
+pub data Cue { word: Text, after: Int, reason: Text? = none }  // The word is ok, fail or hang.
+
+pub data Call {
+  name: Text,
+  timeout: Int?,
+  retries: Retries,
+  cues: List<Cue>,
+  tolerated: List<Text>,
+}
 
 // An action has a `forward` call, and a group has `children`. Its name is n and its position.
 pub data Part {
@@ -30,6 +38,7 @@ pub data Part {
 // The script has a step's name and its answers on each line.
 pub data Sample {
   style: Style,
+  is_lenient: Bool,  // Most failures give a reason, and most actions tolerate some.
   parts: List<Part> = [],
   workflow: Text = "",
   script: List<(Text, Text)> = [],
@@ -44,8 +53,8 @@ pub data Line { at: Int, name: Text, what: Text }
 // one, every answer takes a minute, and optional groups often meet an early limit around them.
 pub type Style = plain | tangled | troubled | crowded
 
-pub fn Sample.new(seed: Int, style: Style) -> Sample {
-  var sample = Sample { style }, rng = random.new(seed)
+pub fn Sample.new(seed: Int, style: Style, is_lenient: Bool = false) -> Sample {
+  var sample = Sample { style, is_lenient }, rng = random.new(seed)
   sample.add_group(edit rng, [])
   rng.shuffle(edit sample.script)
   sample
@@ -53,6 +62,7 @@ pub fn Sample.new(seed: Int, style: Style) -> Sample {
 
 pub fn Part.needs_undo(self) -> Bool { @undo is not none or @is_manual }
 pub fn Call.cue(self, attempt: Int) -> Cue { @cues[min(attempt, @cues.size - 1)] }
+pub fn Call.tolerates(self, cue: Cue) -> Bool { @tolerated.any(reason => cue.reason == reason) }
 
 // One action follows another if it comes later in the innermost group that holds both, and that
 // group isn't parallel.
@@ -127,6 +137,7 @@ fn Sample.add_call(edit self, edit rng: Rng, name: Str, is_hasty: Bool) -> Call 
   timeout: Int? = if rng.chance(chance) { (least + rng.below(3)) * minute } else { none }
   if timeout is some(span) { @workflow.add(" timeout {span}ms") }
 
+  tolerated: List<Text> = if name.starts_with("n") { @add_tolerated(edit rng) } else { [] }
   takes = @draw_delay(edit rng)
   @workflow.add(" takes {takes}ms")
   cues: List<Cue> = if rng.chance(0.1) {
@@ -135,7 +146,14 @@ fn Sample.add_call(edit self, edit rng: Rng, name: Str, is_hasty: Bool) -> Call 
     @add_cues(edit rng, name, takes)
   }
 
-  Call { name, timeout, retries: @add_retries(edit rng, 0.6), cues }
+  Call { name, timeout, retries: @add_retries(edit rng, 0.6), cues, tolerated }
+}
+
+fn Sample.add_tolerated(edit self, edit rng: Rng) -> List<Text> {
+  if not @is_lenient { return [] }
+  tolerated = reasons.filter(_ => rng.chance(0.5))
+  if not tolerated.is_empty() { @workflow.add(" tolerate \"{tolerated.join("\", \"")}\"") }
+  tolerated
 }
 
 fn Sample.draw_delay(self, edit rng: Rng) -> Int {
@@ -154,11 +172,14 @@ fn Sample.add_cues(edit self, edit rng: Rng, name: Str, takes: Int) -> List<Cue>
       else => "ok"
     }
 
-    cue = Cue { word, after: @draw_delay(edit rng) }
+    has_reason = @is_lenient and word == "fail" and rng.chance(0.9)
+    reason: Text? = if has_reason { reasons[rng.below(reasons.size)] } else { none }
+    cue = Cue { word, after: @draw_delay(edit rng), reason }
     times = if rng.chance(0.2) { 2 } else { 1 }
     cues.grow_by(times, cue)
 
     var answer = "{word}"
+    if reason is some(given) { answer.add(" \"{given}\"") }
     if word != "hang" and cue.after != takes { answer.add(" after {cue.after}ms") }
     if times > 1 and at < last { answer.add(" times {times}") }
     written.push(answer)

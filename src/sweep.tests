@@ -24,8 +24,8 @@ data Subject { workflow: Text, script: Text, steps: List<Text>, named: List<Text
 
 // A sample's script names nearly every step, so this keeps just a few of its lines. In some, the
 // backoffs are so steep that a second retry would outlast the clock.
-fn Subject.new(seed: Int, style: Style) -> Subject {
-  sample = Sample(seed, style)
+fn Subject.new(seed: Int, style: Style, is_lenient: Bool) -> Subject {
+  sample = Sample(seed, style, is_lenient)
   var rng = random.new(seed), steps = List<Text>()
   lines = sample.script.first_items(rng.below(6))
   for part in sample.parts {
@@ -166,8 +166,8 @@ fn Subject.check_lines(self, printed: Str) {
 test "a sweep prints what the model does, and each of its lines ends that way by itself" {
   set_time_limit(120s)
   var codes = Set<u8>(), unseen = headings + ["Not tried"]
-  for seed in 0..2000 {
-    subject = Subject(seed, Style.all[seed % 4])
+  for seed in 0..2500 {
+    subject = Subject(seed, Style.all[seed % 4], is_lenient: seed >= 2000)
     plan = Plan { choice: Choice.all[seed % 3], tries_undos: seed % 5 < 3 }
 
     // The command refuses such a script before it gets to the sweep.
