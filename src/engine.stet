@@ -4,7 +4,7 @@ import ./agenda { Agenda, ClockOverflow }
 import ./ledger { Entry, Event, Ledger, Move, Side }
 import ./script { Script }
 import ./spans { Millis }
-import ./workflow { Node, Retry, Workflow, root }
+import ./workflow { Node, Retry, Step, Workflow, root }
 
 pub const max_timeline_lines = 1_000_000
 
@@ -24,6 +24,9 @@ pub data Rehearsal {
 // A node is busy on one side at a time. It's unwound once a rollback has done what it can with it.
 type Phase = idle | busy(Side) | finished | unwound
 
+// How an attempt ends in the outside world, which knows nothing of what's tolerated.
+type Fate = Move where it is :succeeded | :failed | :unanswered
+
 data Progress {
   phase: Phase = :idle,
   attempts: Int = 0,
@@ -35,7 +38,7 @@ data Progress {
   doubtful_step: Text? = none,
 
   // For an action: how the attempt that's under way will end.
-  coming: (Move, Text)? = none,
+  coming: (Fate, Text)? = none,
 
   // For a group, in its current attempt or its rollback.
   children_visited: Size = 0,
@@ -60,6 +63,16 @@ type Engine {
 }
   claim workflow.describes(@ledger.roles, @flow.nodes)
   claim @ledger.entries.size <= @max_lines
+  claim every detail, kept in @details { kept.value == detail }
+  claim tolerates_only_own_reasons(@flow.nodes, @ledger.entries)
+
+spec fn tolerates_only_own_reasons(nodes: [Node], entries: [Entry]) -> Bool {
+  every entry in entries {
+    if entry.event == :step(:forward, :tolerated) {
+      workflow.tolerates(nodes, entry.node, entry.detail.value)
+    }
+  }
+}
 
 // Whether, each time an action's undo starts, every attempt at an action that follows it in the
 // workflow, and that has something to undo, has failed or been undone.
@@ -86,6 +99,10 @@ pub fn rehearse(
 ) -> Rehearsal {
   claim if succeeds { workflow.describes(result.ledger.roles, flow.nodes) }
   claim if succeeds { undoes_in_order(flow.nodes, result.ledger.entries) }
+  claim if succeeds {
+    tolerates_only_own_reasons(flow.nodes, result.ledger.entries)
+  }
+
   claim if succeeds { result.is_borne_out(flow) }
   claim if succeeds { result.ledger.entries.size <= max_lines }
 
@@ -166,6 +183,10 @@ fn Engine.side(self, node: Size) -> Side {
 }
 
 fn Engine.add_line(edit self, node: Size, event: Event, detail: Str) {
+  proved require if event == :step(:forward, :tolerated) {
+    workflow.tolerates(@flow.nodes, node, detail)
+  }
+
   if @ledger.entries.size >= @max_lines { fail TooLong { name: @flow.subject(node, event) } }
 
   kept = @details.get_or_insert_by(detail, () => Frozen.of(detail))
@@ -175,6 +196,10 @@ fn Engine.add_line(edit self, node: Size, event: Event, detail: Str) {
 }
 
 fn Engine.record(edit self, node: Size, move: Move, detail: Str) {
+  proved require if move == :tolerated and @side(node) == :forward {
+    workflow.tolerates(@flow.nodes, node, detail)
+  }
+
   @add_line(node, :step(@side(node), move), detail)
 }
 
@@ -270,15 +295,22 @@ fn Engine.start_attempt(edit self, node: Size) {
   }
 }
 
-fn Engine.end_attempt_after(edit self, node: Size, delay: Millis, move: Move, detail: Str) {
-  @progress[node].coming = (move, detail)
+fn Engine.end_attempt_after(edit self, node: Size, delay: Millis, fate: Fate, detail: Str) {
+  @progress[node].coming = (fate, detail)
   @agenda.set(node, :answer, delay)
 }
 
+fn judge(step: Step, fate: Fate, detail: Str) -> Move {
+  // Only a failure is tolerated, so a timeout never is, whatever its words.
+  claim (result == :tolerated) == (fate == :failed and step.tolerated.has(detail))
+  claim result == :tolerated or result == fate
+
+  if fate == :failed and step.tolerated.has(detail) { :tolerated } else { fate }
+}
+
 fn Engine.end_attempt(edit self, node: Size) {
-  (coming, detail) = @progress[node].coming.take() else panic("an answer's alarm is set with it")
-  is_harmless = coming == :failed and @flow.step(node, @side(node)).tolerated.has(detail)
-  move: Move = if is_harmless { :tolerated } else { coming }
+  (fate, detail) = @progress[node].coming.take() else panic("an answer's alarm is set with it")
+  move = judge(@flow.step(node, @side(node)), fate, detail)
   @record(node, move, detail)
 
   if move is :succeeded | :tolerated {

@@ -199,6 +199,13 @@ pub spec fn has_undo(nodes: [Node], node: Int) -> Bool {
     and action.undo is :step(_) | :manually
 }
 
+// Whether the node is an action whose step is written with this reason after `tolerate`.
+pub spec fn tolerates(nodes: [Node], node: Int, reason: Str) -> Bool {
+  nodes.get(node) is some(found)
+    and found.kind is :action(action)
+    and action.forward.tolerated.has(reason)
+}
+
 // Whether the roles tell a ledger just what the workflow says: which actions have something to
 // undo, and which follow from which.
 pub spec fn describes(roles: [Role], nodes: [Node]) -> Bool {
