@@ -49,6 +49,17 @@ echo 'workflow w { do last retry 100000 wait 1h undo nothing }' > stubborn
 expect_result stubborn last-fails 1 "w $clean"
 [ "$(grep -c ' FAILED' out)" = 100001 ]
 
+# 20,000 failures are tolerated, and none of those actions is undone.
+{
+  echo 'workflow w {'
+  seq 20000 | sed 's/.*/do a& retry 1 tolerate "dup &" undo u&/'
+  echo 'do last undo nothing }'
+} > lenient
+{ seq 20000 | sed 's/.*/a&: fail "dup &"/'; cat last-fails; } > all-fail
+expect_result lenient all-fail 1 "w $clean"
+[ "$(grep -c ' FAILED, but tolerated ' out)" = 20000 ]
+[ "$(grep -c ' started' out)" = 20001 ]
+
 # Expects a rehearsal to be refused as too long, at a line of this step or group.
 expect_too_long() {
   code=0
