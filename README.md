@@ -87,6 +87,7 @@ Settings go after the name of a step, an undo step, a group or the workflow:
 | `takes 3s` | a step | How long it takes, unless the script says. The default is 1s. |
 | `timeout 20s` | a step | How long each attempt is waited for. |
 | `retry 2 wait 5s backoff 3` | a step or a group | Up to 2 more attempts after a failure, the first after 5s and the next after 15s. `backoff` can be left out, or both it and `wait`. A group resumes: what has succeeded stays, and the rest gets its retries and limits afresh. |
+| `tolerate "already exists", "duplicate"` | an action's step, but not an undo step | If an attempt fails with one of these reasons, the workflow goes on as if it had succeeded. |
 | `limit 5m grace 30s` | a group | It fails unless it's done in 5m, counting all its attempts. Steps that are running then get 30s more to answer, or with no `grace`, none. |
 | `optional` | a group inside the workflow | If it fails, it alone is rolled back, and the workflow carries on. |
 
@@ -99,6 +100,12 @@ from, but not the branches beside it.
 
 An optional group's rollback counts against the limits around it. It's in time if it has no undo step
 left to start or to wait for at the very moment of such a limit.
+
+**A failure that's tolerated** isn't retried, fails no group, and isn't run again when a group resumes.
+The timeline says `FAILED, but tolerated (already exists)`. The step had no effect, so a rollback
+doesn't undo it, and it's never left behind. Reasons are quoted as in a script, and can't be empty.
+The whole reason has to match, capitals included. A timeout is never tolerated, and nor is a `fail`
+with no reason, such as a sweep's fault.
 
 **A step that runs out of time** may or may not have happened. So it's never retried or undone, and
 is left for a person, along with what it holds back. A `grace` gives a slow step the chance to
@@ -164,6 +171,7 @@ As parallel branches, 200 take over 20s.
 
 ## What's proved
 A step starts only if a ledger (src/ledger.stet) accepts it, and the report is made from that ledger.
+So the rules on when a step may start are checked at each start, and the program panics if one fails.
 The proofs start from the workflow as the parser hands it over, and from each step's outcome as the
 ledger has it. They end at the list of what's left behind, the verdict and the exit code. For every
 workflow and script:
@@ -171,9 +179,13 @@ workflow and script:
 - Only an action that completed is undone.
 - A step or an undo step that succeeded or timed out is never attempted again, and a retry only
   follows a failure. So no action is undone twice.
-- When an action's undo starts, each action that follows it has failed, been undone, not started or
-  says `undo nothing`. One action follows another if it's in a later part of a scope, or of the
-  workflow, that holds both.
+- A step whose failure was tolerated is never attempted again, and its action is never undone.
+- The ledger only has an attempt as tolerated if its reason is one of that step's own, and never has
+  an undo step's. The function that decides this tolerates just the failures with such a reason, and
+  no timeout. That it's given the script's answer, and that its word is followed, is only tested.
+- When an action's undo starts, each action that follows it has failed (tolerated or not), been
+  undone, not started or says `undo nothing`. One action follows another if it's in a later part of a
+  scope, or of the workflow, that holds both.
 - The list of what's left behind has just the actions that are, or may be, still in effect, or if the
   workflow completed, just those of them that a rollback went through. Each is there once, and
   before any that it follows.
@@ -201,13 +213,14 @@ through. Before anything is printed, that word is checked against the ledger, an
 
 - It's stuck just when a step is still waiting for its answer.
 - Otherwise, each rollback took in all of the workflow or of an optional group, and every other
-  action succeeded and was left alone.
+  action succeeded or had its failure tolerated, and was left alone.
 
 ## What's only tested
 - That workflows and scripts are read as they're written, that valid ones are accepted, and that
   others are refused. All that's proved of the parser is that it builds a well-formed tree.
 - That each attempt ends as the script and the time limits say, so that a scripted failure reaches
   the ledger as a failure.
+- That the workflow goes on after a tolerated failure.
 - That steps start just when they should, which includes retries, time limits and optional groups.
   So it's only tested that an action doesn't start after one that it follows has been undone, or in
   a group that has failed for good.
@@ -223,11 +236,11 @@ through. Before anything is printed, that word is checked against the ledger, an
 
 Besides examples, the tests run random workflows through the parser and read the printed reports:
 
-- src/rules.tests checks three thousand against rules 1 to 8 and 10 in NOTES.md, and works out from
-  each timeline what the sections below it have to say. It tries others with every limit on lines
-  up to their own length, and with a time limit at a rollback's last moment.
-- src/model.tests compares seven thousand timelines, line by line, with a plain model's. Most are
+- src/rules.tests checks five thousand against rules 1 to 8, 10, 17 and 18 in NOTES.md, and works out
+  from each timeline what the sections below it have to say. It tries others with every limit on
+  lines up to their own length, and with a time limit at a rollback's last moment.
+- src/model.tests compares nine thousand timelines, line by line, with a plain model's. Most are
   drawn with parallel groups, and with limits that tie with other events. The "not retried" and "not
   resumed" lines are left out, and only examples check those.
-- src/sweep.tests sweeps about two thousand, and compares each report and exit code with those of a
+- src/sweep.tests sweeps about 2,500, and compares each report and exit code with those of a
   plain model, which writes out every trial's script. It also rehearses each listed line by itself.
