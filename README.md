@@ -170,48 +170,51 @@ A sweep of 200 actions in a row takes about 2s with `--sweep both --undos`, and 
 As parallel branches, 200 take over 20s.
 
 ## What's proved
-A step starts only if a ledger (src/ledger.stet) accepts it, and the report is made from that ledger.
-So the rules on when a step may start are checked at each start, and the program panics if one fails.
-The proofs start from the workflow as the parser hands it over, and from each step's outcome as the
-ledger has it. They end at the list of what's left behind, the verdict and the exit code. For every
-workflow and script:
+Each attempt, and how it ended, is recorded in a ledger (src/ledger.stet), from which the report is
+made. The ledger checks the rules on when a step may start at each start, and the program panics
+rather than break one.
+
+The proofs take the workflow as it was read, and each attempt's outcome as it was recorded. That those
+match your files is only tested, and so is the wording of what's printed. For every workflow and script:
 
 - Only an action that completed is undone.
 - A step or an undo step that succeeded or timed out is never attempted again, and a retry only
   follows a failure. So no action is undone twice.
 - A step whose failure was tolerated is never attempted again, and its action is never undone.
-- The ledger only has an attempt as tolerated if its reason is one of that step's own, and never has
-  an undo step's. The function that decides this tolerates just the failures with such a reason, and
-  no timeout. That it's given the script's answer, and that its word is followed, is only tested.
+- An attempt is only recorded as tolerated if its reason is one of that step's own. An undo step's
+  attempt never is.
+- The rule for tolerating accepts every failure with such a reason, and nothing else, so never a
+  timeout. That each answer in the script is put to this rule, and recorded as it says, is only tested.
 - When an action's undo starts, each action that follows it has failed (tolerated or not), been
   undone, not started or says `undo nothing`. One action follows another if it's in a later part of a
   scope, or of the workflow, that holds both.
-- The list of what's left behind has just the actions that are, or may be, still in effect, or if the
-  workflow completed, just those of them that a rollback went through. Each is there once, and
+- "Left behind" lists exactly the actions that are, or may be, still in effect. If the workflow
+  completed, it lists only those in optional groups that were rolled back. Each is there once, and
   before any that it follows.
-- The verdict is "completed" or "stuck" just when the workflow ended that way, and "NOT fully rolled
-  back" just when it was rolled back and something may still be in effect. It's a plain "completed"
-  or "cleanly rolled back" only if no attempt at an undo step failed or timed out, and nothing is
-  left behind.
-- Once the usual report has been printed, the exit code is 0 or 1 just for those two clean verdicts, and
+- The result is "completed" or "stuck" exactly when the workflow ended that way. It's "NOT fully
+  rolled back" exactly when the workflow was rolled back and something may still be in effect.
+- The result is clean, meaning a plain "completed" or "cleanly rolled back", only if no attempt at an
+  undo step failed or timed out, and nothing is left behind.
+- Once the usual report has been printed, the exit code is 0 or 1 for those two clean results, and
   otherwise 3. The report is of the same rehearsal as the exit code. A run that stops with an error
   message exits with 2. The proof leaves out `--help` and a mistaken command line.
 - A rehearsal that's reported has at most 1,000,000 entries in its ledger. That the timeline has one
   line for each is only tested.
 - Once a sweep's report has been printed, the exit code is the highest that any of its rehearsals
   would have alone, counting a refused one as 3. So it's 0 or 1 only if they were all clean.
-- A trial's heading, its count of what's left behind and the first of those are true of the rehearsal
-  that was made for it. That this rehearsal had just the script and the line's faults is only tested.
-- Each trial that a sweep makes is in its list, unless it has a fault in an undo step, and the list
-  has one with that same fault under a worse heading, or under the same one and leaving at least as
-  much behind. Which trials it makes is only tested.
+- When a sweep makes a trial, it notes the right heading, the right count of what's left behind and
+  the right action to deal with first. That the trial ran with just the script and its own faults is
+  only tested, and so is which trials are made.
+- A sweep hides no trial. One that only faults an action's step is listed as it is. One that faults an
+  undo step is covered by a line with that same fault, either under a worse heading, or under the same
+  one and leaving at least as much behind. That every listed line is a real trial, with that trial's
+  own faults and comment, is only tested.
 
 ## What's checked on every run
-The proofs take the engine's word for how the workflow ended, and for what its rollbacks went
-through. Before anything is printed, that word is checked against the ledger, and the program panics
-(exit code 101) unless:
+How the workflow ended, and which groups were rolled back, aren't proved. Before anything is printed,
+they're checked against the ledger, and the program panics (exit code 101) unless:
 
-- It's stuck just when a step is still waiting for its answer.
+- The workflow is stuck exactly when a step is still waiting for its answer.
 - Otherwise, each rollback took in all of the workflow or of an optional group, and every other
   action succeeded or had its failure tolerated, and was left alone.
 
@@ -230,7 +233,7 @@ through. Before anything is printed, that word is checked against the ledger, an
 - That passing over actions never makes an optional group's rollback late.
 - That a sweep makes the trials that it should, lists them in order and names what wasn't tried.
 - That a sweep's line, pasted into the script, ends as the sweep says.
-- The words of the reports, including how the list of what's left behind, the verdict and a sweep's
+- The words of the reports, including how the list of what's left behind, the result and a sweep's
   list are printed.
 - That the program doesn't panic.
 
