@@ -908,3 +908,110 @@ test "a rollback doesn't delete an account that already existed" with scenarios 
   answers = `create_account: fail "already exists"  activate_plan: fail`
   expect_exact_report(flow, answers, 1, expected)
 }
+
+// Optional groups that have failed for good
+
+test "a declined card isn't charged again because another branch is retried" with scenarios {
+  flow = `
+    workflow w retry 1 { parallel p {
+      parallel o optional { do charge undo refund  do slow takes 10s undo us }
+      do x takes 5s undo ux
+    } }
+    `
+
+  expected = """
+    Timeline
+       0s  charge  started
+       0s  slow    started
+       0s  x       started
+       1s  charge  FAILED (declined)
+       5s  x       FAILED
+      10s  slow    succeeded
+      10s  w       resumed (attempt 2)
+      10s  o       not resumed: it has failed for good
+      10s  o       failed, but is optional, so it alone is rolled back
+      10s  us      started to undo slow
+      10s  x       started
+      11s  us      undid slow
+      15s  x       succeeded
+
+    Undo steps taken
+      11s  us  undid slow
+
+    Left behind
+      nothing
+
+    Needs attention
+      nothing
+
+    Completed without
+      o
+
+    Result: w completed.
+
+    """
+
+  expect_exact_report(flow, `charge: fail "declined", ok  x: fail, ok`, 0, expected)
+}
+
+test "a group can fail for good after it's stopped, but not if it has a retry left" with scenarios {
+  flow = `
+    workflow w retry 1 {
+      parallel p {
+        scope gift optional { do hold undo release  do charge takes 5s undo refund }
+        scope mail optional { do post takes 4s retry 1 undo recall }
+        scope demo optional limit 3s grace 1m { do seed takes 7s undo wipe  do tour undo nothing }
+        do manual takes 2s undo manual_undo
+      }
+    }
+    `
+
+  expected = """
+    Timeline
+       0s  hold     started
+       0s  post     started
+       0s  seed     started
+       0s  manual   started
+       1s  hold     succeeded
+       1s  charge   started
+       2s  manual   FAILED
+       3s  demo     REACHED ITS LIMIT of 3s
+       4s  post     FAILED
+       4s  post     not retried: a group around it has failed
+       6s  charge   FAILED (declined)
+       7s  seed     succeeded
+       7s  w        resumed (attempt 2)
+       7s  gift     not resumed: it has failed for good
+       7s  demo     not resumed: it has failed for good
+       7s  gift     failed, but is optional, so it alone is rolled back
+       7s  release  started to undo hold
+       7s  post     started
+       7s  demo     failed, but is optional, so it alone is rolled back
+       7s  wipe     started to undo seed
+       7s  manual   started
+       8s  release  undid hold
+       8s  wipe     undid seed
+       9s  manual   succeeded
+      11s  post     succeeded
+
+    Undo steps taken
+      8s  release  undid hold
+      8s  wipe     undid seed
+
+    Left behind
+      nothing
+
+    Needs attention
+      nothing
+
+    Completed without
+      gift
+      demo
+
+    Result: w completed.
+
+    """
+
+  answers = `charge: fail "declined", ok  post: fail, ok  manual: fail, ok`
+  expect_exact_report(flow, answers, 0, expected)
+}
