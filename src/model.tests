@@ -44,6 +44,7 @@ data Run {
   is_done: Bool = false,
   failed_at: Instant = forever,
   timed_out_at: Instant = forever,  // which also rules out the retries of the groups around it
+  is_spent: Bool = false,  // It failed with no retry to take, whether or not it was stopped.
 }
 
 // Adds another part of the same group.
@@ -52,6 +53,7 @@ fn Run.include(edit self, other: Run) {
   @is_done = @is_done and other.is_done
   @failed_at = earliest(@failed_at, other.failed_at)
   @timed_out_at = earliest(@timed_out_at, other.timed_out_at)
+  @is_spent = @is_spent or other.is_spent
 }
 
 type Model {
@@ -61,6 +63,7 @@ type Model {
   done: Set<Size> = Set(),       // A group that has been rolled back counts as done.
   tolerated: Set<Size> = Set(),  // These are done, but had no effect.
   timed_out: Set<Size> = Set(),
+  failed_for_good: Set<Size> = Set(),
   rolled_back: Set<Size> = Set(),
   left_behind: Set<Size> = Set(),
 }
@@ -125,7 +128,7 @@ fn Model.call(edit self, call: Call, id: Size, from: Instant, bounds: Bounds) ->
     @say(now, "{call.name} {if cue.word == "ok" { success } else { failure }}{reason}")
     if cue.word == "ok" { return Run { end: now, is_done: true } }
     if attempt > call.retries.count or now >= bounds.stop {
-      return Run { end: now, failed_at: now }
+      return Run { end: now, failed_at: now, is_spent: attempt > call.retries.count }
     }
 
     wait = @wait(now, id, call.retries, attempt, if is_undo { " its undo" } else { "" })
@@ -155,6 +158,7 @@ fn Model.run(edit self, id: Size, from: Instant, bounds: Bounds) -> Run {
 
   // The failure of an optional group goes no further.
   if not run.is_done and (id == 0 or part.is_optional) {
+    if run.is_spent { @failed_for_good.add(id) }
     if run.end >= bounds.stop { return Run { end: run.end } }
     how = if id == 0 { "so it's" } else { "but is optional, so it alone is" }
     @say(run.end, "n{id} failed, {how} rolled back")
@@ -167,6 +171,8 @@ fn Model.run(edit self, id: Size, from: Instant, bounds: Bounds) -> Run {
 
 // Runs a group with its retries, and within its limit.
 fn Model.run_group(edit self, id: Size, part: Part, from: Instant, outer: Bounds) -> Run {
+  if @failed_for_good.has(id) { return Run { end: turn_after(from, 0, id, outer.stop) } }
+
   deadline = if part.limit is some(span) { from.then(span, :limit, id) } else { forever }
   bounds = Bounds {
     stop: earliest(outer.stop, deadline),
@@ -187,13 +193,14 @@ fn Model.run_group(edit self, id: Size, part: Part, from: Instant, outer: Bounds
 
     // With retries left, only a timeout fails the group for good.
     run.failed_at = run.timed_out_at
+    run.is_spent = false
     if run.timed_out_at != forever or run.end >= bounds.stop { break }
     wait = @wait(run.end, id, part.retries, attempt, "")
   }
 
   if deadline < run.end and part.limit is some(span) {
     @say(deadline, "n{id} REACHED ITS LIMIT of {spans.text(span)}")
-    run.include(Run { end: deadline, failed_at: deadline })
+    run.include(Run { end: deadline, failed_at: deadline, is_spent: true })
   }
 
   run
@@ -278,11 +285,16 @@ test "and when optional groups often fail at the very moment of a limit" {
   for seed in 0..2000 { compare(seed, :crowded) }
 }
 
+test "and when they often fail for good while they're stopped" {
+  set_time_limit(120s)
+  for seed in 0..2000 { compare(seed, :racing) }
+}
+
 test "and when steps tolerate some of their failures" {
   set_time_limit(120s)
   for seed in 0..2000 { compare(seed, Style.all[seed % 4], is_lenient: true) }
 }
 
 test "and for any other seed" (seed: Int) {
-  compare(seed, each(Style.tangled, Style.troubled, Style.crowded), each(false, true))
+  compare(seed, each(Style.tangled, Style.troubled, Style.crowded, Style.racing), each(false, true))
 }

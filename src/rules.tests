@@ -14,6 +14,11 @@ type Audit {
   rolled_back: Set<Size> = Set(),   // the groups whose rollback has begun
   failed_undos: Set<Size> = Set(),  // the actions whose undo step has failed, first to fail first
   passed_over: Set<Size> = Set(),   // the actions that the timeline says weren't undone
+
+  retries_left: List<Int>,             // for each action's step and each group
+  failed_for_good: Set<Size> = Set(),  // optional groups, and the workflow itself
+  overtaken: Set<Size> = Set(),        // those of them around which a group has since resumed
+  not_resumed: Set<Size> = Set(),      // those that the timeline says weren't resumed
 }
 
 fn Audit.actions(self) -> List<Size> {
@@ -51,6 +56,7 @@ fn Audit.is_doomed(self, id: Size) -> Bool {
 fn Audit.check_start(self, id: Size, at: Int) {
   expect not @is_dropped(id)
   expect not @is_doomed(id)
+  expect not @sample.parts[id].path.any(group => @failed_for_good.has(group))
   expect at < (@sample.parts[0].limit else Int.max_value())
   for other in @actions() {
     if @sample.follows(other, id) { expect @forward[other].state == :untried }
@@ -91,12 +97,53 @@ fn Seen.take_in(edit self, line: Line, call: Call) {
   }
 }
 
+// Works out which groups have failed for good, from the lines of a group or an action's step. It
+// takes no notice of what has been stopped.
+fn Audit.follow_failures(edit self, id: Size, what: Str) {
+  group = @sample.falls_with(id)
+  is_late = what.starts_with("REACHED ITS LIMIT")
+  if is_late { @retries_left[id] = 0 }
+  if what.contains("(attempt ") { @retries_left[id] -= 1 }
+
+  has_failed = is_late or (what.starts_with("FAILED") and not what.contains("tolerated"))
+  can_retry = @sample.parts[id].path.any(part => part >= group and @retries_left[part] > 0)
+  if what.starts_with("TIMED OUT") or (has_failed and not can_retry) { @failed_for_good.add(group) }
+}
+
+// What's inside a group that resumes gets its retries afresh.
+fn Audit.resume(edit self, id: Size) {
+  expect not @sample.parts[id].path.any(group => @failed_for_good.has(group))
+  for inner, part in @sample.parts {
+    if inner == id or not part.path.has(id) { continue }
+    @retries_left[inner] = part.retry_count()
+    if @failed_for_good.has(inner) { @overtaken.add(inner) }
+  }
+}
+
+fn Audit.check_not_resumed(self, id: Size, what: Str) {
+  expect @overtaken.has(id) and not @is_dropped(id)
+  timed_out = @actions()
+    .filter(action => @forward[action].state == :timed_out and @sample.falls_with(action) == id)
+  if timed_out.is_empty() {
+    expect what == "not resumed: it has failed for good"
+  } else {
+    expect timed_out.any(action => what == "not resumed: n{action} may have succeeded")
+  }
+}
+
 fn Audit.take_in(edit self, line: Line) {
   id = Size(line.name[1..].to_int() else panic("a name ends with its position"))
   part = @sample.parts[id]
+  if line.name == "n{id}" { @follow_failures(id, line.what) }
   if line.what.starts_with("failed, ") {
     expect (id == 0 or part.is_optional) and not @rolled_back.has(id)
+    expect @failed_for_good.has(id) and @not_resumed.has(id) == @overtaken.has(id)
     @rolled_back.add(id)
+  } else if line.what.starts_with("resumed") {
+    @resume(id)
+  } else if line.what.starts_with("not resumed") {
+    @check_not_resumed(id, line.what)
+    @not_resumed.add(id)
   } else if part.undo is some(call) and call.name == line.name {
     if line.is_start() { @check_undo_start(id, call) }
     @undo[id].take_in(line, call)
@@ -184,7 +231,8 @@ fn audit(seed: Int, style: Style, is_lenient: Bool = false) -> Text {
   sample = Sample(seed, style, is_lenient)
   printed = sample.report()
   unseen = List.filled(sample.parts.size, Seen {})
-  var checks = Audit { sample, forward: unseen, undo: unseen }
+  retries_left = sample.parts.map(part => part.retry_count())
+  var checks = Audit { sample, forward: unseen, undo: unseen, retries_left }
   lines = samples.timeline(printed)
   expect lines.map(line => line.at).is_sorted()
   for line in lines { checks.take_in(line) }
@@ -194,6 +242,7 @@ fn audit(seed: Int, style: Style, is_lenient: Bool = false) -> Text {
     checks.actions().filter(id => checks.is_in_effect(id) and (is_stuck or checks.is_dropped(id)))
   expect samples.section(printed, "Left behind")
     == left.reversed().map(id => "n{id} {checks.standing(id, is_stuck)}")
+  expect is_stuck or checks.failed_for_good.all(group => checks.is_dropped(group))
   expect is_stuck or left.all(id => checks.has_excuse(id))
   expect is_stuck or left.all(id => checks.passed_over.has(id) == (checks.undo[id].attempts == 0))
   expect samples.section(printed, "Needs attention") == checks.advice(left)
@@ -229,7 +278,8 @@ fn audit(seed: Int, style: Style, is_lenient: Bool = false) -> Text {
 }
 
 test "a random workflow keeps every rule" (seed: Int) {
-  _ = audit(seed, each(Style.tangled, Style.troubled, Style.crowded), each(false, true))
+  style = each(Style.tangled, Style.troubled, Style.crowded, Style.racing)
+  _ = audit(seed, style, each(false, true))
 }
 
 test "so do a thousand more, which between them end in every way and give every reason" {
@@ -268,6 +318,16 @@ test "so do a thousand more, which between them end in every way and give every 
 test "and two thousand in which many steps fail or time out" {
   set_time_limit(120s)
   for seed in 0..2000 { _ = audit(seed, :troubled) }
+}
+
+test "and two thousand whose optional groups often fail for good while they're stopped" {
+  set_time_limit(120s)
+  var not_resumed = 0
+  for seed in 0..2000 {
+    if audit(seed, :racing).contains("it has failed for good") { not_resumed += 1 }
+  }
+
+  expect not_resumed > 20
 }
 
 test "and two thousand whose steps tolerate failures, which then end in every way" {

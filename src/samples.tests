@@ -51,7 +51,9 @@ pub data Line { at: Int, name: Text, what: Text }
 // anything else. A `tangled` one has both. In a `troubled` one, more steps fail, and those in
 // optional groups often time out, so that such groups are often stopped and resumed. In a `crowded`
 // one, every answer takes a minute, and optional groups often meet an early limit around them.
-pub type Style = plain | tangled | troubled | crowded
+// In a `racing` one, the workflow has retries, and optional groups with short limits often fail
+// just before or after a branch beside them.
+pub type Style = plain | tangled | troubled | crowded | racing
 
 pub fn Sample.new(seed: Int, style: Style, is_lenient: Bool = false) -> Sample {
   var sample = Sample { style, is_lenient }, rng = random.new(seed)
@@ -61,6 +63,7 @@ pub fn Sample.new(seed: Int, style: Style, is_lenient: Bool = false) -> Sample {
 }
 
 pub fn Part.needs_undo(self) -> Bool { @undo is not none or @is_manual }
+pub fn Part.retry_count(self) -> Int { (@forward?.retries else @retries).count }
 pub fn Call.cue(self, attempt: Int) -> Cue { @cues[min(attempt, @cues.size - 1)] }
 pub fn Call.tolerates(self, cue: Cue) -> Bool { @tolerated.any(reason => cue.reason == reason) }
 
@@ -78,19 +81,21 @@ pub fn Sample.falls_with(self, action: Size) -> Size {
 
 fn Sample.add_group(edit self, edit rng: Rng, above: [Size]) {
   id = @parts.size
-  is_troubled = @style == :troubled
+  is_wide = @style is :troubled | :racing
   var part = Part {
     path: above + [id],
-    is_parallel: id > 0 and @style != :plain and rng.chance(if is_troubled { 0.8 } else { 0.5 }),
+    is_parallel: id > 0 and @style != :plain and rng.chance(if is_wide { 0.8 } else { 0.5 }),
   }
 
   is_crowded = @style == :crowded
-  part.is_optional = id > 0 and rng.chance(if is_crowded { 0.6 } else { 0.3 })
+  is_racer = @style == :racing and above.size > 1
+  is_persistent = @style == :troubled or (@style == :racing and id == 0)
+  part.is_optional = id > 0 and rng.chance(if is_crowded or is_racer { 0.6 } else { 0.3 })
   @workflow.add(if id == 0 { "workflow" } else if part.is_parallel { "parallel" } else { "scope" })
   @workflow.add(" n{id}{if part.is_optional { " optional" } else { "" }}")
-  part.retries = @add_retries(edit rng, if is_troubled { 0.1 } else { 0.6 })
+  part.retries = @add_retries(edit rng, if is_persistent { 0.1 } else { 0.6 })
   if rng.chance(if is_crowded and id == 0 { 1.0 } else { 0.25 }) {
-    minutes = if is_crowded { 1 + rng.below(2) } else { rng.below(20) }
+    minutes = if is_crowded or is_racer { 1 + rng.below(2) } else { rng.below(20) }
     limit = minutes * minute + if @style == :plain { 1 + rng.below(minute - 1) } else { 0 }
     part.limit = limit
     part.grace = rng.below(4) * minute
@@ -102,7 +107,7 @@ fn Sample.add_group(edit self, edit rng: Rng, above: [Size]) {
   for _ in 0..=rng.below(4) {
     child = @parts.size
     @parts[id].children.push(child)
-    if above.size < 3 and rng.chance(0.4) {
+    if above.size < 3 and rng.chance(if @style == :racing { 0.6 } else { 0.4 }) {
       @add_group(edit rng, part.path)
     } else {
       @add_action(edit rng, part.path)
@@ -168,7 +173,7 @@ fn Sample.add_cues(edit self, edit rng: Rng, name: Str, takes: Int) -> List<Cue>
     word: Text = match rng.below(50) {
       0 => "hang"
       1..=11 => "fail"
-      12..=24 if @style is :troubled | :crowded => "fail"
+      12..=24 if @style is :troubled | :crowded | :racing => "fail"
       else => "ok"
     }
 
