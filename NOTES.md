@@ -28,6 +28,7 @@
 16. A sweep exits with 0 or 1 only if every rehearsal in it was clean.
 17. Only a failure with one of that step's own reasons is ever tolerated.
 18. A step whose failure was tolerated is never attempted again.
+19. Once an optional group has failed for good, no action in it starts.
 
 By rules 1, 3 and 4, an action that can't be undone holds back those before it, and a step that timed
 out is neither retried nor undone. An action that says `undo nothing` is never in effect, so it holds
@@ -76,8 +77,10 @@ size and its first action, and by rule 14 the trial's line brings up the rest.
 - The workflow carries on after an optional group's rollback even if that wasn't clean, and then
   exits with 3. Such a group is never run or rolled back again.
 - An optional group that's stopped by a failure outside it doesn't roll itself back. It's resumed or
-  undone with the group around it. But if a step of its own has timed out, it's rolled back at the
-  moment when it would have been resumed.
+  undone with the group around it. But if it has failed for good, it's rolled back at the moment when
+  it would have been resumed. If a step of its own has timed out, its line names that step, whatever
+  else has failed.
+- A failure only counts against the nearest optional group, and not against one around that.
 - A rehearsal that's too long is refused by the name that its first line too many would have had.
   For a line such as "waiting 1m to retry its undo", that's the action's name.
 - A stuck workflow lists everything that's in effect as left behind.

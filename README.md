@@ -98,6 +98,11 @@ group. Steps that are running are waited for. Then the completed actions are und
 and branches side by side. An action that can't be undone holds back the actions that it followed
 from, but not the branches beside it.
 
+**An optional group has failed for good** once a failure or a limit, its own or inside it, leaves no
+retry to take from there up to and including that group. That holds whether a failure outside stops it
+earlier or later, and being stopped uses up no retry. No outer retry runs it again. When it would have
+been resumed, the timeline says `not resumed: it has failed for good`, and it's rolled back.
+
 An optional group's rollback counts against the limits around it. It's in time if it has no undo step
 left to start or to wait for at the very moment of such a limit.
 
@@ -239,11 +244,11 @@ they're checked against the ledger, and the program panics (exit code 101) unles
 
 Besides examples, the tests run random workflows through the parser and read the printed reports:
 
-- src/rules.tests checks five thousand against rules 1 to 8, 10, 17 and 18 in NOTES.md, and works out
+- src/rules.tests checks seven thousand against rules 1 to 8, 10 and 17 to 19 in NOTES.md, and works out
   from each timeline what the sections below it have to say. It tries others with every limit on
   lines up to their own length, and with a time limit at a rollback's last moment.
-- src/model.tests compares nine thousand timelines, line by line, with a plain model's. Most are
+- src/model.tests compares eleven thousand timelines, line by line, with a plain model's. Most are
   drawn with parallel groups, and with limits that tie with other events. The "not retried" and "not
-  resumed" lines are left out, and only examples check those.
+  resumed" lines are left out. src/rules.tests checks the second kind, and only examples the first.
 - src/sweep.tests sweeps about 2,500, and compares each report and exit code with those of a
   plain model, which writes out every trial's script. It also rehearses each listed line by itself.

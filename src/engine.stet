@@ -37,6 +37,10 @@ data Progress {
   // node its retries and its time afresh, but can't take this away.
   doubtful_step: Text? = none,
 
+  // It rolls itself back, and has no retry left for a failure. An outer retry can't take this away
+  // either.
+  has_failed_for_good: Bool = false,
+
   // For an action: how the attempt that's under way will end.
   coming: (Fate, Text)? = none,
 
@@ -47,7 +51,9 @@ data Progress {
 }
 
 // Whether the node mustn't be tried again, even if it has retries left.
-fn Progress.is_final(self) -> Bool { @is_late or @doubtful_step is not none }
+fn Progress.is_final(self) -> Bool {
+  @is_late or @has_failed_for_good or @doubtful_step is not none
+}
 
 type Engine {
   flow: read Workflow,
@@ -207,12 +213,17 @@ fn Engine.remark(edit self, node: Size, detail: Str) { @add_line(node, :remark, 
 
 fn Engine.begin(edit self, node: Size, side: Side) {
   doubtful_step = if side == :forward { @progress[node].doubtful_step.take() } else { none }
-  if doubtful_step is some(step) { @remark(node, "not resumed: {step} may have succeeded") }
+  has_failed_for_good = side == :forward and @progress[node].has_failed_for_good
+  if doubtful_step is some(step) {
+    @remark(node, "not resumed: {step} may have succeeded")
+  } else if has_failed_for_good {
+    @remark(node, "not resumed: it has failed for good")
+  }
 
-  @progress[node] = Progress { phase: :busy(side), doubtful_step }
+  @progress[node] = Progress { phase: :busy(side), doubtful_step, has_failed_for_good }
   @agenda.set(node, if side == :forward { :wake } else { :pass }, 0)
   @cancel_limit(node)
-  if side == :forward and @flow.limit(node) is some(limit) {
+  if side == :forward and not has_failed_for_good and @flow.limit(node) is some(limit) {
     @agenda.set(node, :limit, limit.within)
   }
 }
@@ -318,7 +329,7 @@ fn Engine.end_attempt(edit self, node: Size) {
   }
 
   doubtful_step: Text? = if move == :unanswered { @flow.step(node, @side(node)).name } else { none }
-  @fail_upward(node, doubtful_step)
+  @fail_attempt(node, doubtful_step)
   @retry_or_give_up(node)
 }
 
@@ -369,6 +380,22 @@ fn Engine.is_over(self, node: Size, side: Side) -> Bool {
 }
 
 // Failures
+
+// Deals with a step that has failed or gone unanswered, or a group that has reached its limit.
+fn Engine.fail_attempt(edit self, node: Size, doubtful_step: Text?) {
+  @fail_upward(node, doubtful_step)
+  if @side(node) == :forward and @group_lost_with(node) is some(group) {
+    @progress[group].has_failed_for_good = true
+  }
+}
+
+// Returns the group that fails for good with this node, or none if there's a retry left on the way
+// up to it. It makes no difference whether they've been stopped.
+fn Engine.group_lost_with(self, node: Size) -> Size? {
+  if @has_retry_left(node) { return none }
+  if @flow.rolls_itself_back(node) { return node }
+  @group_lost_with(try @flow.nodes[node].parent)
+}
 
 // Marks the node's attempt as failed, and those of the groups around it if it can't recover. This
 // doesn't wait for the running steps to answer, so that no other branch starts more work meanwhile.
@@ -427,14 +454,17 @@ fn Engine.retry(self, node: Size) -> Retry {
   }
 }
 
-fn Engine.may_retry(self, node: Size) -> Bool {
+fn Engine.has_retry_left(self, node: Size) -> Bool {
   progress = @progress[node]
-  progress.attempts <= @retry(node).count and not progress.is_stopped and not progress.is_final()
+  progress.attempts <= @retry(node).count and not progress.is_final()
+}
+
+fn Engine.may_retry(self, node: Size) -> Bool {
+  @has_retry_left(node) and not @progress[node].is_stopped
 }
 
 fn Engine.was_denied_a_retry(self, node: Size) -> Bool {
-  progress = @progress[node]
-  progress.has_failed and not progress.is_final() and progress.attempts <= @retry(node).count
+  @progress[node].has_failed and @has_retry_left(node)
 }
 
 fn Engine.retry_or_give_up(edit self, node: Size) {
@@ -487,7 +517,7 @@ fn Engine.reach_limit(edit self, node: Size) {
   limit = @flow.limit(node) else panic("only a group with a limit sets this alarm")
   @remark(node, "REACHED ITS LIMIT of {spans.text(limit.within)}")
   @progress[node].is_late = true
-  @fail_upward(node, none)
+  @fail_attempt(node, none)
   @cut_wait_short(node)
   @agenda.set(node, :cutoff, limit.grace)
 }

@@ -240,19 +240,20 @@ test "at the very moment of an outer limit, a rollback is in time if no undo ste
 }
 
 test "a rollback only goes out of a group once that moment's answers are in" {
-  // x fails as B answers, so `outer` is stopped and resumed, and doesn't roll itself back.
+  // x fails as B answers, so `outer` is stopped, and isn't rolled back until w resumes.
   body = `
     parallel p {
       parallel outer optional {
         scope inner optional { do b undo B  do c undo C }
         do d takes 3s undo D
+        do e undo E
       }
       do x takes 3s undo X
     }
     `
 
-  expect starts(body, "c: fail  d: fail after 2s500ms, ok  x: fail, ok", "retry 1")
-    == "0s b, 0s d, 0s x, 1s c, 2s B, 3s d, 3s x: completed"
+  expect starts(body, "c: fail  d: fail after 2s500ms, ok  x: fail, ok", "retry 1 wait 1s")
+    == "0s b, 0s d, 0s e, 0s x, 1s c, 2s B, 4s E, 4s x: completed"
 }
 
 test "an action that was about to start doesn't make a rollback late, in either branch" {
@@ -306,6 +307,20 @@ test "nor does it start anything else, whichever way round its branches are writ
   body = "parallel p \{ do x takes 8s undo X  parallel o optional \{ {written} } }"
   expect starts(body, "x: fail, ok  b: hang", "retry 1")
     == "{first_starts}, 10s x, 10s C: completed"
+}
+
+test "a retry that's left anywhere on the way up lets a stopped optional group resume" {
+  (of_group, of_scope, of_step) =
+    each(("retry 1", "", ""), ("", "retry 1", ""), ("", "", "retry 1"))
+  group = "scope o optional {of_group} \{ scope s {of_scope} \{ do a takes 2s {of_step} undo A } }"
+  expect starts("parallel p \{ do x undo X  {group} }", "x: fail, ok  a: fail, ok", "retry 1")
+    == "0s x, 0s a, 2s x, 2s a: completed"
+}
+
+test "an optional group that fails for good doesn't take a stopped one around it along" {
+  group = `scope outer optional { scope inner optional { do a takes 2s undo A }  do b undo B }`
+  expect starts("parallel p \{ do x undo X  {group} }", "x: fail, ok  a: fail, ok", "retry 1")
+    == "0s x, 0s a, 2s x, 2s b: completed"
 }
 
 // In `extras`, a is node 1, o is 2, b is 3, c is 4 and d is 5.

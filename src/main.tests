@@ -1015,3 +1015,11 @@ test "a group can fail for good after it's stopped, but not if it has a retry le
   answers = `charge: fail "declined", ok  post: fail, ok  manual: fail, ok`
   expect_exact_report(flow, answers, 0, expected)
 }
+
+test "a group that isn't resumed doesn't reach its limit again" with scenarios {
+  with_tool(() => {
+    late = `scope s { do a undo ua  scope o optional limit 0s { do b undo ub } }`
+    write_file("w", "workflow w retry 1 \{ parallel p \{ {late}  do x undo ux } }")
+    expect_report("x: fail, ok", 0, "it has failed for good\n  1s  o  failed, but is optional")
+  })
+}
