@@ -1023,3 +1023,14 @@ test "a group that isn't resumed doesn't reach its limit again" with scenarios {
     expect_report("x: fail, ok", 0, "it has failed for good\n  1s  o  failed, but is optional")
   })
 }
+
+// Slips
+
+test "a slip for `manually` is refused, and isn't run as an undo step" with scenarios {
+  with_tool(() => {
+    write_file("w", "workflow w \{\n  do b undo Manual\n  do c undo uc\n}\n")
+    expect run_command("w -", input: "c: fail") == refusal(
+      "w:2:13: an undo step can't be named `Manual`. Did you mean `undo manually` or `undo nothing`?"
+    )
+  })
+}
