@@ -91,3 +91,35 @@ test "`tolerate` is only for an action's step, and isn't a name" {
 
 expect problem(`workflow w tolerate "x" { do a undo b }`)
   == "1:12 expected `optional`, `retry`, `limit` or `\{`, but found `tolerate`"
+
+// Each bit of `capitals` says whether that letter is one.
+fn with_capitals(word: Str, capitals: u8) -> Text {
+  List
+    .filled_by(word.size, at => {
+      letter = word[at..at + 1]
+      if (capitals >> at) & 1 == 1 { letter.upper_ascii() } else { letter.lower_ascii() }
+    })
+    .join("")
+}
+
+test "no undo step's name says that there's no undo step, whatever its capitals" {
+  for capitals in 0..256 {
+    for word in ["manual", "manually", "none", "nothing"] {
+      name = with_capitals(word, u8(capitals))
+      if name == "manually" or name == "nothing" { continue }
+
+      message = problem("workflow w \{ do a undo # why\n  {name} takes 2s }")
+      expect message.starts_with("2:3 ") and message.contains("`{name}`")
+      expect message.contains("`undo manually`") and message.contains("`undo nothing`")
+    }
+  }
+}
+
+test "such a name may be part of an undo step's, or be an action's or a group's" {
+  word = each("manual", "Manually", "none", "NOTHING")
+  name = each("{word}_undo", "{word}-1", "{word}.", "{word}s", "un{word}")
+  expect parse("workflow w \{ do {word} undo {name} }").step(1, :undo) == Step { name }
+  expect problem("workflow {word} \{ do a undo b }") == "no problem"
+}
+
+expect problem(`workflow w { do none undo none }`).starts_with("1:27 an undo step can't be named")
