@@ -80,6 +80,9 @@ A file holds one `workflow NAME { … }`. Inside it, and nested as you like, go:
 | `scope NAME { … }` | a group whose parts run one after another |
 | `parallel NAME { … }` | a group whose parts run side by side, as branches |
 
+An undo step can't be named `manual`, `manually`, `none` or `nothing`, whatever its capitals. Other
+slips, such as `undo manualy`, are taken as names, and such a step answers `ok` like any other.
+
 Settings go after the name of a step, an undo step, a group or the workflow:
 
 | Setting | On | Means |

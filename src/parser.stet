@@ -6,6 +6,9 @@ import ./workflow { Action, Group, Limit, Order, Retry, Step, Undo, Workflow }
 // The parser and the engine recurse once for each level, so this keeps them within the stack.
 const max_nesting = 1000
 
+// An undo step with such a name would seem to succeed, though its writer meant that there's none.
+const undo_slips: List<Text> = ["manual", "manually", "none", "nothing"]
+
 type Parser { input: Reader, flow: Workflow = Workflow(), names: Set<Text> = Set() }
 
 pub fn parse(text: Str) -> Workflow {
@@ -94,6 +97,16 @@ fn Parser.undo(edit self, action: Str) -> Undo {
 
   if @input.eat_keyword("nothing") { return :nothing }
   if @input.eat_keyword("manually") { return :manually }
+
+  mark = @input.mark()
+  name = @input.next_word()
+  if undo_slips.has(name.lower_ascii()) {
+    fail @input.error_at(
+      mark,
+      "an undo step can't be named `{name}`. Did you mean `undo manually` or `undo nothing`?",
+    )
+  }
+
   :step(@step(:undo))
 }
 

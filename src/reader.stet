@@ -64,7 +64,8 @@ pub fn Reader.expected(edit self, wanted: Str) -> scan.ParseError {
   @error_at(mark, "expected {wanted}, but found {found}")
 }
 
-fn Reader.next_word(edit self) -> Text {
+// Returns the word that comes next, without consuming it.
+pub fn Reader.next_word(edit self) -> Text {
   @skip_to_token()
   var ahead = copy @input
   ahead.eat_word(word_bytes)
