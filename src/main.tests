@@ -351,7 +351,10 @@ test "a sweep tries each action with each kind of fault, and lists the worst fir
       print_label: fail
       book_courier: fail
 
-    Result: 4 clean, 4 NOT clean.
+    Completed
+      charge_card: fail times 2, ok
+
+    Result: 5 clean, 4 NOT clean.
 
     """
 
@@ -519,10 +522,13 @@ test "--undos lists the worst trial for each fault of an undo step" with scenari
       print_label: fail
       book_courier: fail
 
+    Completed
+      charge_card: fail times 2, ok
+
     Not tried
       cancel_courier
 
-    Result: 4 clean, 3 NOT clean.
+    Result: 5 clean, 3 NOT clean.
 
     """
 
@@ -650,6 +656,63 @@ test "a sweep keeps neither a long name nor a rehearsal for each trial" {
   actions = List.filled_by(450, at => "do a{at} undo nothing").join("\n")
   flow = "workflow w \{ do LONG undo manually  {actions} }"
   expect_little_memory(flow, "", 3, options: ["--sweep", "both"])
+}
+
+test "a sweep tries a step that fails and then recovers" with scenarios {
+  flow = `workflow w limit 20s { do a takes 4s retry 1 wait 10s undo ua  do b takes 4s undo ub }`
+  expected = """
+    Without faults: w completed.
+
+    Needs a person
+      a: fail, ok  # leaves 2, first b
+
+    Cleanly rolled back
+      a: fail
+      b: fail
+
+    Result: 2 clean, 1 NOT clean.
+
+    """
+
+  expect_sweep("--sweep fail", flow, "", 3, expected)
+}
+
+test "a recovery counts the attempts after a group resumes, and is built on" with scenarios {
+  flow = `
+    workflow w limit 12s grace 1m {
+      scope s retry 1 wait 2s {
+        do a retry 1 wait 1s undo ua
+      }
+      do b takes 4s timeout 5s undo ub
+      do c undo nothing
+    }
+    `
+
+  expected = """
+    Without faults: w completed.
+
+    Stuck
+      a: fail times 3, ok  ub: hang  # leaves 2, first b
+      a: fail times 3, ok  ua: hang  # leaves 1, first a
+
+    Needs a person
+      b: hang  # leaves 2, first b
+      a: fail times 3, ok  ub: fail  # leaves 2, first b
+      a: hang  # leaves 1, first a
+      a: fail times 3, ok  ua: fail  # leaves 1, first a
+
+    Cleanly rolled back
+      a: fail
+      a: fail times 3, ok
+      b: fail
+      c: fail
+      c: hang
+
+    Result: 5 clean, 6 NOT clean.
+
+    """
+
+  expect_sweep("--sweep both --undos", flow, "", 3, expected)
 }
 
 // Tolerated failures
