@@ -86,6 +86,22 @@ fn Subject.built_on(self, base: Tried, initial: Str, answers: [Text]) -> List<Tr
   trials
 }
 
+// Returns one more trial for each `fail` trial whose step was attempted more than once. One that
+// can't be rehearsed has no attempts to count.
+fn Subject.recoveries(self, trials: [Tried]) -> List<Tried> {
+  trials.filter_map(trial => {
+    (step, answer) = trial.faults[0]
+    attempts = trial.told.started.count(name => name == step)
+    if answer != "fail" or attempts < 2 { return none }
+
+    recovery: Text = if attempts == 2 { "fail, ok" } else { "fail times {attempts - 1}, ok" }
+    faults: List<(Text, Text)> = [(step, recovery)]
+    told = @rehearsed_with(written(faults))
+    expect told.heading == 0 or told.started.count(name => name == step) == attempts
+    Tried { faults, told }
+  })
+}
+
 fn Subject.comes_before(self, a: Tried, b: Tried) -> Bool {
   if a.told.heading != b.told.heading { return a.told.heading < b.told.heading }
   if a.told.left.size != b.told.left.size { return a.told.left.size > b.told.left.size }
@@ -96,7 +112,7 @@ fn Subject.comes_before(self, a: Tried, b: Tried) -> Bool {
       return @steps.first_where(name => name == step or name == other_step) == step
     }
 
-    if answer != other_answer { return answer == "fail" }
+    if answer != other_answer { return answer == "fail" or other_answer.ends_with("ok") }
   }
 
   false
@@ -106,7 +122,8 @@ fn Subject.comes_before(self, a: Tried, b: Tried) -> Bool {
 fn Subject.modeled(self, plan: Plan) -> (Text, u8) {
   answers: List<Text> = if plan.choice == :both { ["fail", "hang"] } else { [plan.choice.name] }
   first = Tried { faults: [], told: @rehearsed_with("") }
-  of_actions = @built_on(first, "n", answers)
+  lasting = @built_on(first, "n", answers)
+  of_actions = lasting + @recoveries(lasting)
   var trials = copy of_actions
   if plan.tries_undos {
     for base in [first] + of_actions { trials.append(@built_on(base, "u", answers)) }
@@ -166,6 +183,7 @@ fn Subject.check_lines(self, printed: Str) {
 test "a sweep prints what the model does, and each of its lines ends that way by itself" {
   set_time_limit(120s)
   var codes = Set<u8>(), unseen = headings + ["Not tried"]
+  var unlisted: List<Text> = [": fail, ok\n", ": fail times 2, ok\n", ", ok  # leaves", ", ok  u"]
   for seed in 0..2500 {
     subject = Subject(seed, Style.all[seed % 4], is_lenient: seed >= 2000)
     plan = Plan { choice: Choice.all[seed % 3], tries_undos: seed % 5 < 3 }
@@ -178,7 +196,8 @@ test "a sweep prints what the model does, and each of its lines ends that way by
     subject.check_lines(printed)
     codes.add(code)
     unseen.retain(heading => not printed.contains("\n{heading}\n"))
+    unlisted.retain(words => not printed.contains(words))
   }
 
-  expect codes.size == 3 and unseen == []
+  expect codes.size == 3 and unseen == [] and unlisted == []
 }
