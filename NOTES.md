@@ -88,7 +88,8 @@ size and its first action, and by rule 14 the trial's line brings up the rest.
   So is one in which a limit, a wait or an answer falls due after that, even if it would be cut short.
 - Under a sweep's heading, trials that leave more behind come first, and then those with fewer faults.
   Then they go by the first fault, and then the second: the step that's written earlier comes first,
-  and for the same step, `fail` before `hang`. An action's step is written before its undo step.
+  and for the same step, `fail`, then `hang`, then its recovery. An action's step is written before its
+  undo step.
 - A trial that can't be rehearsed has no comment, and is placed as if it left nothing behind. Its
   steps count as tried.
 - A sweep's last line counts only the listed trials. So if the first rehearsal isn't clean, the sweep

@@ -151,17 +151,24 @@ prints this in place of the usual report:
       print_label: fail
       book_courier: fail
 
+    Completed
+      charge_card: fail times 2, ok
+
     Not tried
       cancel_courier
 
-    Result: 4 clean, 3 NOT clean.
+    Result: 5 clean, 3 NOT clean.
 
-A fault is a script line, so it holds for every attempt. A trial is a fresh rehearsal of the script,
-if there is one, with faults added. A step that the script names never gets a fault.
+A fault is a script line, so `fail` or `hang` holds for every attempt. A trial is a fresh rehearsal of
+the script, if there is one, with faults added. A step that the script names never gets a fault.
 
 1. The script is first rehearsed as it is. If that's refused, so is the sweep.
 2. Each action whose step started in it gets a trial for each kind of fault. These are all listed.
-3. With `--undos`, each undo step that started in the first rehearsal or in one of those trials gets
+3. A step that was attempted more than once in its `fail` trial gets one more, in which the last of
+   those attempts answers `ok`. Attempts after a group resumes count too. These are all listed as well.
+   Earlier recoveries aren't tried, though one could end worse. Nor is an undo step's recovery, or that
+   of a step whose `fail` trial can't be rehearsed.
+4. With `--undos`, each undo step that started in the first rehearsal or in one of those trials gets
    one more for each kind, which keeps the fault that it already had. For each undo step and kind of
    fault, only the worst trial is listed.
 

@@ -20,11 +20,16 @@ pub fn Script.new() -> Script { Script { cues: Map() } }
 
 pub fn Script.names(self, step: Str) -> Bool { @cues.has(step) }
 
-// Adds a line with one answer, which holds for every attempt.
-pub fn Script.add(edit self, step: Str, take reply: Reply) {
+// Adds a line in which the step fails this many times, and then gives `reply` to every attempt.
+pub fn Script.add(edit self, step: Str, take reply: Reply, failures: Size = 0) {
   require not @names(step)
 
-  @cues[step] = Cue { repeats: Deque(), last: Answer { reply } }
+  var repeats = Deque<Repeat>()
+  if failures > 0 {
+    repeats.push_back(Repeat { answer: Answer { reply: :fail("") }, times: failures })
+  }
+
+  @cues[step] = Cue { repeats, last: Answer { reply } }
 }
 
 // Gives the answer to the next attempt at a step. One that the script doesn't mention succeeds.

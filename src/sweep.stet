@@ -4,10 +4,11 @@ part proofs/sweep
 import ./engine { Rehearsal }
 import ./findings { Outcome }
 import ./ledger { Side }
-import ./script { Reply, Script }
+import ./script { Script }
 import ./workflow { Workflow }
 
-pub type Kind = fail | hang
+// A step fails or hangs at every attempt, or it fails this many times and then succeeds.
+pub type Kind = fail | hang | recover(failures: Size)
 
 pub table Choice | kinds: List<Kind> {
   fail           | [:fail]
@@ -15,7 +16,7 @@ pub table Choice | kinds: List<Kind> {
   both           | [:fail, :hang]
 }
 
-// One of an action's two steps gives this answer to every attempt.
+// How one of an action's two steps answers in a trial.
 pub data Fault { node: Size, side: Side, kind: Kind }
 
 pub data Trial {
@@ -94,13 +95,33 @@ pub fn run(flow: Workflow, script: Script, first: Rehearsal, plan: Plan) -> Swee
   for fault in sweeper.faults_to_try(first, :forward) {
     invariant every run_trial returned made { sweeper.shows(made.0) }
 
-    rehearsal = sweeper.try_fault(none, fault)
-    if rehearsal is some(base) { sweeper.try_undos(fault, base) }
+    sweeper.try_action(fault)
   }
 
   var listed = sweeper.action_trials + sweeper.undo_trials.values()
   listed.sort_by(trial => trial.place())
   Sweep { outcome: sweeper.outcome, untried: untried(flow, plan, listed), listed }
+}
+
+// Makes the trial of an action's step, and all that are built on it.
+fn Sweeper.try_action(edit self, fault: Fault) {
+  claim is_highest(@outcome.exit_code, (old @outcome).exit_code)
+  claim @hides_nothing(old self)
+
+  base = @try_fault(none, fault) else return
+  @try_undos(fault, base)
+
+  recovery = fault.recovery(base) else return
+  if @try_fault(none, recovery) is some(recovered) { @try_undos(recovery, recovered) }
+}
+
+// If a step was retried in its `fail` trial, returns the fault in which the last attempt succeeds.
+fn Fault.recovery(self, rehearsal: Rehearsal) -> Fault? {
+  if @kind != :fail { return none }
+  attempts = rehearsal.ledger.entries.count(
+    entry => entry.node == @node and entry.event == :step(@side, :started)
+  )
+  if attempts > 1 { Fault { ..self, kind: :recover(attempts - 1) } } else { none }
 }
 
 fn Sweeper.try_undos(edit self, kept: Fault?, base: Rehearsal) {
@@ -159,8 +180,8 @@ fn run_trial(
       and result.0.first_left == findings.left_behind(rehearsal).first()
   }
 
-  if kept is some(earlier) { script.add(earlier.step(flow), earlier.reply()) }
-  script.add(fault.step(flow), fault.reply())
+  if kept is some(earlier) { earlier.add_to(edit script, flow) }
+  fault.add_to(edit script, flow)
   rehearsal = engine.rehearse(flow, script) catch _ {
     return (Trial { kept, fault, outcome: :cannot_be_rehearsed }, none)
   }
@@ -172,17 +193,24 @@ fn run_trial(
 
 pub fn Fault.step(self, flow: Workflow) -> Str { flow.step(@node, @side).name }
 
-fn Fault.reply(self) -> Reply {
+fn Fault.add_to(self, edit script: Script, flow: Workflow) {
   match @kind {
-    :fail => :fail("")
-    :hang => :hang
+    :fail => script.add(@step(flow), :fail(""))
+    :hang => script.add(@step(flow), :hang)
+    :recover(failures) => script.add(@step(flow), :ok, failures)
   }
+}
+
+table rank(kind: Kind) -> Int {
+  :fail       => 0
+  :hang       => 1
+  :recover(_) => 2
 }
 
 type FaultPlace = (Size, Int, Int)
 
-// Steps go in the order written, and `fail` before `hang`.
-fn Fault.place(self) -> FaultPlace { (@node, Int(@side), Int(@kind)) }
+// Steps go in the order written, and each one's faults by their rank.
+fn Fault.place(self) -> FaultPlace { (@node, Int(@side), rank(@kind)) }
 
 // The report lists trials by this key, so the worst has the lowest.
 fn Trial.place(self) -> (Int, Int, Bool, FaultPlace, FaultPlace) {

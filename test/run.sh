@@ -106,7 +106,7 @@ expect_sweep() {
   fi
 }
 
-expect_sweep 3 '11 clean, 1 NOT clean' fail "$onboarding"
+expect_sweep 3 '16 clean, 1 NOT clean' fail "$onboarding"
 grep -qx '  send_welcome: fail  # leaves 10, first countersign_contract' out
 
 expect_sweep 1 '1001 clean, 0 NOT clean' fail deep
@@ -121,6 +121,7 @@ expect_sweep 3 '101 clean, 301 NOT clean' both --undos chain
 grep -qx '  last: fail  u100: hang  # leaves 100, first a100' out
 
 # Each trial has the whole limit on lines to itself.
-expect_sweep 1 '1 clean, 0 NOT clean' fail just-under
+expect_sweep 1 '2 clean, 0 NOT clean' fail just-under
+grep -qx '  last: fail times 499998, ok' out
 expect_sweep 3 '0 clean, 1 NOT clean' fail just-over
 grep -qx "Can't be rehearsed" out
