@@ -1097,3 +1097,16 @@ test "a slip for `manually` is refused, and isn't run as an undo step" with scen
     )
   })
 }
+
+test "an option that's given twice is refused, however it's written" with scenarios {
+  with_tool(() => {
+    (arguments, option) = each(
+      ("--sweep hang --sweep fail w", "--sweep"),
+      ("--sweep fail --sweep fail w", "--sweep"),
+      ("--sweep=hang w --sweep fail", "--sweep"),
+      ("--undos --sweep fail --undos w", "--undos"),
+    )
+
+    expect run_command(arguments) == refusal("{option} was given twice (see --help)")
+  })
+}
