@@ -132,7 +132,8 @@ is taken to have had no effect. examples/ has four scripts for onboarding.flow.
 
 ## Sweeps
 `--sweep KIND` tries a fault in every action's step, and shows the worst first. KIND is `fail`, `hang`
-or `both`. Add `--undos` to try the undo steps too. For the workflow above,
+or `both`. Add `--undos` to try the undo steps too. An option that's given twice is refused. For the
+workflow above,
 
     tmp/main --sweep fail --undos examples/order.flow
 

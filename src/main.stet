@@ -29,6 +29,18 @@ Options is cli.Cli {
   workflow as "WORKFLOW", script as "SCRIPT", sweep as "--sweep KIND"
 }
 
+// `reject_repeats` only covers options that take a value, so this counts the flag itself.
+fn read_options() -> Options {
+  options = cli.read<Options>("rehearse", reject_repeats: true)
+  words = Env.args()
+  operands_start = words.find_where(word => word == "--") else words.size
+  if words[..operands_start].count(word => word == "--undos") > 1 {
+    fail cli.invalid("rehearse", "--undos was given twice")
+  }
+
+  options
+}
+
 // The rehearsal couldn't be run or shown.
 data Trouble { message: Text }
 
@@ -129,7 +141,7 @@ fn main() -> u8 {
   // Otherwise, unless the command line or the run fails, the exit code tells the truth about the
   // rehearsal.
   claim run_sweep called or engine.rehearse.calls.size <= 1
-  claim cli.read<Options> failed _
+  claim read_options failed _
     or run_sweep called
     or run failed _
     or any engine.rehearse returned rehearsal { is_told_by(rehearsal, result) }
@@ -149,7 +161,7 @@ fn main() -> u8 {
 
   claim if run failed _ or run_sweep failed _ { result == 2 }
 
-  options = cli.read<Options>("rehearse") catch e { return cli.report(e) }
+  options = read_options() catch e { return cli.report(e) }
   outcome = match options.sweep {
     some(choice) => run_sweep(options, choice)
     none => findings.outcome(run(options))

@@ -1110,3 +1110,10 @@ test "an option that's given twice is refused, however it's written" with scenar
     expect run_command(arguments) == refusal("{option} was given twice (see --help)")
   })
 }
+
+test "a file that's named like an option isn't a second use of it" with scenarios {
+  with_tool(() => {
+    write_file("--undos", shop)
+    expect run_command("--sweep fail --undos -- --undos") == run_command("--sweep fail --undos w")
+  })
+}
