@@ -119,9 +119,17 @@ test "waits that outgrow the clock are an error" {
   expect starts("do a retry 99 wait 1s backoff 2 undo A", "a: fail") fails ClockOverflow {}
 }
 
-test "so is a limit beyond the clock's end, even if it wouldn't be reached" {
+test "so is a limit beyond the clock's end, but only if it's reached" {
   body = `do a undo A  scope s limit 9223372036854775807ms { do b undo B }`
-  expect starts(body, "") fails ClockOverflow {}
+  expect starts(body, "") == "0s a, 1s b: completed"
+  expect starts(body, "b: hang") fails ClockOverflow {}
+}
+
+test "and a grace that ends there, but only if there's a step to cut off" {
+  body = `scope o optional { do a undo A  do b undo B }`
+  settings = "limit 1m grace 9223372036854775807ms"
+  expect starts(body, "b: fail  A: hang", settings) == "0s a, 1s b, 2s A: stuck"
+  expect starts(body, "b: hang", settings) fails ClockOverflow {}
 }
 
 test "a large retry isn't an error in itself" {
