@@ -29,6 +29,7 @@
 17. Only a failure with one of that step's own reasons is ever tolerated.
 18. A step whose failure was tolerated is never attempted again.
 19. Once an optional group has failed for good, no action in it starts.
+20. A rehearsal is refused for outlasting the clock only if it really would.
 
 By rules 1, 3 and 4, an action that can't be undone holds back those before it, and a step that timed
 out is neither retried nor undone. An action that says `undo nothing` is never in effect, so it holds
@@ -84,8 +85,10 @@ size and its first action, and by rule 14 the trial's line brings up the rest.
 - A rehearsal that's too long is refused by the name that its first line too many would have had.
   For a line such as "waiting 1m to retry its undo", that's the action's name.
 - A stuck workflow lists everything that's in effect as left behind.
-- A rehearsal that would outlast the clock, about 292 million years, is refused with exit code 2.
-  So is one in which a limit, a wait or an answer falls due after that, even if it would be cut short.
+- A rehearsal outlasts the clock, about 292 million years, if a line of its timeline would come after
+  that. It's then refused with exit code 2. So one that's stuck under a limit beyond the clock's end is
+  refused, but not one that only has a grace left, with no step to cut off.
+- A wait whose own length doesn't fit on the clock is `waiting over 292 million years to retry`.
 - Under a sweep's heading, trials that leave more behind come first, and then those with fewer faults.
   Then they go by the first fault, and then the second: the step that's written earlier comes first,
   and for the same step, `fail`, then `hang`, then its recovery. An action's step is written before its

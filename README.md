@@ -14,7 +14,9 @@ rehearsed, and 3 if it needs a person's attention. To try every step's failure i
 [Sweeps](#sweeps).
 
 A timeline may have at most 1,000,000 lines, not counting its heading. A rehearsal that would have
-more is refused as too long, with no report. A large `retry` isn't an error in itself.
+more is refused as too long, with no report. A large `retry` isn't an error in itself. A rehearsal is also
+refused if it really gets past the clock's end, after about 292 million years, but not for a wait, an
+answer, a timeout, a limit or a grace that's cut short or never reached.
 
 The first of those rehearsals runs this workflow:
 
@@ -245,6 +247,7 @@ they're checked against the ledger, and the program panics (exit code 101) unles
   a group that has failed for good.
 - That a rollback undoes everything it safely can, and that branches don't hold each other back.
 - That a rehearsal is only refused as too long if it is, and by the right name.
+- That a rehearsal is refused for outlasting the clock only if it really would.
 - That retries don't fill the memory, even with long names and reasons.
 - That passing over actions never makes an optional group's rollback late.
 - That a sweep makes the trials that it should, lists them in order and names what wasn't tried.
@@ -257,7 +260,7 @@ Besides examples, the tests run random workflows through the parser and read the
 
 - src/rules.tests checks seven thousand against rules 1 to 8, 10 and 17 to 19 in NOTES.md, and works out
   from each timeline what the sections below it have to say. It tries others with every limit on
-  lines up to their own length, and with a time limit at a rollback's last moment.
+  lines up to their own length, with a time limit at a rollback's last moment, and at the clock's end.
 - src/model.tests compares eleven thousand timelines, line by line, with a plain model's. Most are
   drawn with parallel groups, and with limits that tie with other events. The "not retried" and "not
   resumed" lines are left out. src/rules.tests checks the second kind, and only examples the first.

@@ -13,29 +13,38 @@ pub type Alarm =
 
 pub data ClockOverflow {}
 
-data Booking { at: Millis, alarm: Alarm, node: Size }
+// An alarm may be set for after the clock's end, since it may be canceled, or ring to no effect.
+pub type Time = i128
+
+// All delays that don't fit on the clock end after it does, so this one can stand for them.
+pub const overlong: Time = Time(Int.max_value()) + 1
+
+data Booking { at: Time, alarm: Alarm, node: Size }
 
 // A node has at most one alarm of each kind, whose time is in `due`. The queue may also hold
 // bookings that have since been moved or canceled.
-pub type Agenda { pub readonly now: Millis, due: Map<(Size, Alarm), Millis>, queue: Heap<Booking> }
+pub type Agenda { now: Time, due: Map<(Size, Alarm), Time>, queue: Heap<Booking> }
 
 fn rings_before(a: Booking, b: Booking) -> Bool {
   (a.at, Int(a.alarm), a.node) < (b.at, Int(b.alarm), b.node)
 }
 
 // Returns a queue with just the alarms that are set.
-fn bookings(due: Map<(Size, Alarm), Millis>) -> Heap<Booking> {
+fn bookings(due: Map<(Size, Alarm), Time>) -> Heap<Booking> {
   Heap.of(due.map((key, at) => Booking { at, alarm: key.1, node: key.0 }), rings_before)
 }
 
 pub fn Agenda.new() -> Agenda { Agenda { now: 0, due: Map(), queue: Heap() } }
 
-// Sets an alarm, or moves it if it's already set.
-pub fn Agenda.set(edit self, node: Size, alarm: Alarm, delay: Millis) {
-  // Only this adds to the queue, so its size depends on the workflow's, and not on the retries.
-  claim if succeeds { @queue.size <= 2 * @due.size }
+// Returns the time for something that's happening now, which has to be on the clock.
+pub fn Agenda.read_clock(self) -> Millis { Millis.of(@now) else fail ClockOverflow {} }
 
-  at = @now.checked_add(delay) else fail ClockOverflow {}
+// Sets an alarm, or moves it if it's already set.
+pub fn Agenda.set(edit self, node: Size, alarm: Alarm, delay: Time) {
+  // Only this adds to the queue, so its size depends on the workflow's, and not on the retries.
+  claim @queue.size <= 2 * @due.size
+
+  at = @now + delay
   @due[(node, alarm)] = at
   @queue.push(Booking { at, alarm, node }, rings_before)
   if @queue.size > 2 * @due.size { @queue = bookings(@due) }
@@ -69,8 +78,10 @@ test "alarms ring by time, kind and node, unless they've been moved or canceled"
     expect agenda.ring_next() is some((node, alarm)) and node == next.0 and alarm == next.1
   }
 
-  expect agenda.ring_next() is none and agenda.now == 5
-  expect agenda.set(0, :wake, Int.max_value()) fails ClockOverflow {}
+  expect agenda.ring_next() is none and agenda.read_clock() == 5
+  agenda.set(0, :wake, Int.max_value())
+  expect agenda.read_clock() == 5 and agenda.ring_next() is not none
+  expect agenda.read_clock() fails ClockOverflow {}
 }
 
 test "a limit that's set and canceled at each retry doesn't pile up" {

@@ -1,6 +1,6 @@
 // Runs a workflow against a script. This decides when to try each step, and the ledger decides
 // whether it may be tried.
-import ./agenda { Agenda, ClockOverflow }
+import ./agenda { Agenda }
 import ./ledger { Entry, Event, Ledger, Move, Side }
 import ./script { Script }
 import ./spans { Millis }
@@ -193,10 +193,11 @@ fn Engine.add_line(edit self, node: Size, event: Event, detail: Str) {
     workflow.tolerates(@flow.nodes, node, detail)
   }
 
+  at = @agenda.read_clock()
   if @ledger.entries.size >= @max_lines { fail TooLong { name: @flow.subject(node, event) } }
 
   kept = @details.get_or_insert_by(detail, () => Frozen.of(detail))
-  if not @ledger.record(Entry { at: @agenda.now, node, event, detail: kept }) {
+  if not @ledger.record(Entry { at, node, event, detail: kept }) {
     panic("a step only moves as the ledger allows")
   }
 }
@@ -470,12 +471,13 @@ fn Engine.was_denied_a_retry(self, node: Size) -> Bool {
 fn Engine.retry_or_give_up(edit self, node: Size) {
   if not @may_retry(node) { return @give_up(node) }
 
-  wait = @retry(node).wait_after(@progress[node].attempts) else fail ClockOverflow {}
-  if wait > 0 {
-    @remark(node, "waiting {spans.text(wait)} to retry{@of_undo(node)}")
+  wait = @retry(node).wait_after(@progress[node].attempts)
+  if wait != 0 {
+    length: Text = if wait is some(span) { spans.text(span) } else { "over 292 million years" }
+    @remark(node, "waiting {length} to retry{@of_undo(node)}")
   }
 
-  @agenda.set(node, :wake, wait)
+  @agenda.set(node, :wake, if wait is some(span) { span } else { agenda.overlong })
 }
 
 fn Engine.of_undo(self, node: Size) -> Str {

@@ -1,3 +1,4 @@
+import ./agenda { ClockOverflow }
 import ./parser
 import ./spans
 
