@@ -1,10 +1,7 @@
 # Notes
 
 ## Open questions
-- Should a rollback undo an action whose failure was tolerated? The workflow "goes on just as if the
-  step had succeeded", but the step failed, and rule 1 only lets a completed action be undone. So it
-  isn't undone: after "already exists", `delete_account` would delete an account that this workflow
-  didn't make.
+None.
 
 ## Rules that must always hold
 1. Only an action that completed is undone.
@@ -27,7 +24,7 @@
     same fault of the same undo step.
 16. A sweep exits with 0 or 1 only if every rehearsal in it was clean.
 17. Only a failure with one of that step's own reasons is ever tolerated.
-18. A step whose failure was tolerated is never attempted again.
+18. A step whose failure was tolerated is never attempted again, and its action is never undone.
 19. Once an optional group has failed for good, no action in it starts.
 20. A rehearsal is refused for outlasting the clock only if it really would.
 
