@@ -95,3 +95,4 @@ size and its first action, and by rule 14 the trial's line brings up the rest.
 - A sweep's last line counts only the listed trials. So if the first rehearsal isn't clean, the sweep
   exits with 3 even if that line says "0 NOT clean".
 - The limit on a timeline's lines is for each trial. There's none on the number of trials.
+- `--help` prints the help even if it's given twice.

@@ -106,7 +106,8 @@ from, but not the branches beside it.
 **An optional group has failed for good** once a failure or a limit, its own or inside it, leaves no
 retry to take from there up to and including that group. That holds whether a failure outside stops it
 earlier or later, and being stopped uses up no retry. No outer retry runs it again. When it would have
-been resumed, the timeline says `not resumed: it has failed for good`, and it's rolled back.
+been resumed, it's rolled back. The timeline says `not resumed: it has failed for good`, or if a step
+of its own timed out, that the step may have succeeded.
 
 An optional group's rollback counts against the limits around it. It's in time if it has no undo step
 left to start or to wait for at the very moment of such a limit.

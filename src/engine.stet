@@ -37,8 +37,8 @@ data Progress {
   // node its retries and its time afresh, but can't take this away.
   doubtful_step: Text? = none,
 
-  // It rolls itself back, and has no retry left for a failure. An outer retry can't take this away
-  // either.
+  // For a group that rolls itself back: a failure has left it no retry to take. An outer retry
+  // can't take this away either.
   has_failed_for_good: Bool = false,
 
   // For an action: how the attempt that's under way will end.
