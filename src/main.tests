@@ -1,20 +1,8 @@
 // These tests run the real main on a simulated machine.
 import system { FakeDisk, FakeEnv }
 import tasks
-import server/scenarios { CommandResult, run_command, write_file }
-
-const shop = """
-  workflow shop \{
-    do reserve undo release
-    do charge takes 2s undo refund
-    do ship undo manually
-    do notify undo nothing
-  }
-  """
-
-fn with_tool(scene: fn()) {
-  scenarios.run(main, autostart: false, files: [("w", shop)], scene)
-}
+import server/scenarios { CommandResult }
+import ./command/tool { expect_in_report, expect_report, refusal, rehearse, run_tool, shop }
 
 test "a failed undo is reported, with all that it leaves behind" with scenarios {
   expected = """
@@ -48,101 +36,71 @@ test "a failed undo is reported, with all that it leaves behind" with scenarios 
 
     """
 
-  with_tool(() => {
-    write_file("s", `ship: fail "no van"  refund: fail  notify: ok`)
-    expect run_command("w s") == CommandResult { exit_code: 3, stdout: expected }
-  })
-}
-
-fn expect_report(answers: Str, code: u8, ending: Str) {
-  result = run_command("w -", input: answers)
-  expect result.exit_code == code and result.stderr == ""
-  expect result.stdout.contains(ending)
+  answers = `ship: fail "no van"  refund: fail  notify: ok`
+  expect run_tool("w s", [("w", shop), ("s", answers)])
+    == CommandResult { exit_code: 3, stdout: expected }
 }
 
 test "each way of ending has its words and its exit code" with scenarios {
-  with_tool(() => {
-    expect run_command("w").stdout.ends_with("attention\n  nothing\n\nResult: shop completed.\n")
-    expect_report("", 0, "Result: shop completed.")
-    expect_report("ship: fail", 1, "Result: shop failed, and was cleanly rolled back.")
-    expect_report("notify: fail", 3, "ship has no undo step. Undo it by hand.")
-    expect_report("notify: hang", 3, "notify never answered. Find out whether it happened.")
-    expect_report("ship: fail  refund: hang", 3, "Find out whether charge was undone.")
-    expect_report("ship: hang", 3, "Result: shop is stuck, and will never finish.")
-  })
-}
-
-fn refusal(message: Str) -> CommandResult {
-  CommandResult { exit_code: 2, stderr: "rehearse: {message}\n" }
+  expect rehearse(shop, none).stdout.ends_with("attention\n  nothing\n\nResult: shop completed.\n")
+  expect_in_report(shop, "", 0, "Result: shop completed.")
+  expect_in_report(shop, "ship: fail", 1, "Result: shop failed, and was cleanly rolled back.")
+  expect_in_report(shop, "notify: fail", 3, "ship has no undo step. Undo it by hand.")
+  expect_in_report(shop, "notify: hang", 3, "notify never answered. Find out whether it happened.")
+  expect_in_report(shop, "ship: fail  refund: hang", 3, "Find out whether charge was undone.")
+  expect_in_report(shop, "ship: hang", 3, "Result: shop is stuck, and will never finish.")
 }
 
 test "input that can't be rehearsed is refused" with scenarios {
-  with_tool(() => {
-    write_file("binary", [u8(255)])
-    write_file("s", "\n  shipp: fail")
-    expect run_command("x") == refusal("x: no such file or folder")
-    expect run_command("binary") == refusal("binary: isn't UTF-8")
-    expect run_command("s") == refusal("s:2:3: expected `workflow`, but found `shipp`")
-    expect run_command("w s") == refusal("s:2:3: the workflow has no step named `shipp`")
-    expect run_command("w -", input: "ship: ok after 9223372036854775807ms")
-      == refusal("the rehearsal would outlast the clock's 292 million years")
-  })
+  misspelled = "\n  shipp: fail"
+  expect run_tool("x", []) == refusal("x: no such file or folder")
+  expect run_tool("binary", [("binary", [u8(255)])]) == refusal("binary: isn't UTF-8")
+  expect run_tool("s", [("s", misspelled)])
+    == refusal("s:2:3: expected `workflow`, but found `shipp`")
+  expect run_tool("w s", [("w", shop), ("s", misspelled)])
+    == refusal("s:2:3: the workflow has no step named `shipp`")
+  expect rehearse(shop, "ship: ok after 9223372036854775807ms")
+    == refusal("the rehearsal would outlast the clock's 292 million years")
 }
 
 test "a rollback isn't clean if an undo step needed a retry" with scenarios {
-  with_tool(() => {
-    write_file("w", `workflow w { do a undo un-a retry 1  do b undo un-b }`)
-    expect_report(
-      "b: fail  un-a: fail, ok",
-      3,
-      "un-a failed before it succeeded. Check that a was undone properly.\n\n"
-        + "Result: w failed, and was rolled back with errors.",
-    )
-  })
+  flow = `workflow w { do a undo un-a retry 1  do b undo un-b }`
+  ending = "un-a failed before it succeeded. Check that a was undone properly.\n\n"
+    + "Result: w failed, and was rolled back with errors."
+  expect_in_report(flow, "b: fail  un-a: fail, ok", 3, ending)
 }
 
 test "a workflow that completes says which optional groups it went without" with scenarios {
-  with_tool(() => {
-    write_file("w", `workflow w { scope o optional { do a undo un-a  do b undo un-b } }`)
-    expect_report("b: fail", 0, "Completed without\n  o\n\nResult: w completed.")
-    expect_report("b: fail  un-a: fail", 3, "but an optional part was NOT cleanly rolled back.")
-  })
+  flow = `workflow w { scope o optional { do a undo un-a  do b undo un-b } }`
+  unclean = "but an optional part was NOT cleanly rolled back."
+  expect_in_report(flow, "b: fail", 0, "Completed without\n  o\n\nResult: w completed.")
+  expect_in_report(flow, "b: fail  un-a: fail", 3, unclean)
 }
 
 test "the timeline says why a step with retries left wasn't retried" with scenarios {
-  with_tool(() => {
-    write_file("w", `workflow w limit 1m { do a timeout 5s retry 1 wait 1h undo un-a }`)
-    expect_report("a: fail", 1, "1m  a  not retried: a group around it has failed")
-    expect_report("a: hang", 3, "5s  a  not retried: a may have succeeded")
-  })
+  flow = `workflow w limit 1m { do a timeout 5s retry 1 wait 1h undo un-a }`
+  expect_in_report(flow, "a: fail", 1, "1m  a  not retried: a group around it has failed")
+  expect_in_report(flow, "a: hang", 3, "5s  a  not retried: a may have succeeded")
 }
 
 test "the timeline says why an optional group wasn't resumed" with scenarios {
-  with_tool(() => {
-    body = `parallel p { do a undo un-a  scope o optional { do b timeout 5s undo nothing } }`
-    write_file("w", "workflow w retry 1 \{ {body} }")
-    expect_report("a: fail, ok  b: hang", 0, "5s  o  not resumed: b may have succeeded")
-  })
+  body = `parallel p { do a undo un-a  scope o optional { do b timeout 5s undo nothing } }`
+  flow = "workflow w retry 1 \{ {body} }"
+  expect_in_report(flow, "a: fail, ok  b: hang", 0, "5s  o  not resumed: b may have succeeded")
 }
 
 test "`times` on a step's last answer is refused" with scenarios {
+  (flow, answers, place) = each(
+    (`workflow w { do a retry 3 undo ua }`, "a: fail times 2\n", "1:9"),
+    (
+      `workflow w { do pay retry 3 undo refund }`,
+      "pay: fail times 2, ok\nrefund: fail, ok times 1\n",
+      "2:18",
+    ),
+  )
+
   message = "the last answer repeats for ever, so remove `times` or add another answer after it"
-  with_tool(() => {
-    write_file("w", `workflow w { do a retry 3 undo ua }`)
-    write_file("s", "a: fail times 2\n")
-    expect run_command("w s") == refusal("s:1:9: {message}")
-
-    write_file("w", `workflow w { do pay retry 3 undo refund }`)
-    write_file("s", "pay: fail times 2, ok\nrefund: fail, ok times 1\n")
-    expect run_command("w s") == refusal("s:2:18: {message}")
-  })
-}
-
-fn expect_exact_report(flow: Str, answers: Str, exit_code: u8, stdout: Str) {
-  with_tool(() => {
-    write_file("w", flow)
-    expect run_command("w -", input: answers) == CommandResult { exit_code, stdout }
-  })
+  expect run_tool("w s", [("w", flow), ("s", answers)]) == refusal("s:{place}: {message}")
 }
 
 test "a rollback whose last undo answers at the very moment of a limit is in time" with scenarios {
@@ -183,7 +141,7 @@ test "a rollback whose last undo answers at the very moment of a limit is in tim
 
     """
 
-  expect_exact_report(flow, "ship: fail", 0, expected)
+  expect_report(flow, "ship: fail", 0, expected)
 }
 
 test "so is one that begins at that moment, and has nothing to undo" with scenarios {
@@ -221,7 +179,7 @@ test "so is one that begins at that moment, and has nothing to undo" with scenar
 
     """
 
-  expect_exact_report(flow, "pack: fail", 0, expected)
+  expect_report(flow, "pack: fail", 0, expected)
 }
 
 test "but an undo step starts after that moment's limits, even if it takes no time" with scenarios {
@@ -262,7 +220,7 @@ test "but an undo step starts after that moment's limits, even if it takes no ti
 
     """
 
-  expect_exact_report(flow, "ship: fail", 1, expected)
+  expect_report(flow, "ship: fail", 1, expected)
 }
 
 // Standard output that keeps nothing but its size.
@@ -313,15 +271,6 @@ test "nor is any other text, whichever lines repeat it" {
 
 // Sweeps
 
-fn expect_sweep(options: Str, flow: Str, answers: Str, exit_code: u8, stdout: Str) {
-  with_tool(() => {
-    write_file("w", flow)
-    operands = if answers.is_empty() { "w" } else { "w -" }
-    expect run_command("{options} {operands}", input: answers)
-      == CommandResult { exit_code, stdout }
-  })
-}
-
 const order = `
   workflow order {
     do reserve_stock undo release_stock
@@ -358,7 +307,7 @@ test "a sweep tries each action with each kind of fault, and lists the worst fir
 
     """
 
-  expect_sweep("--sweep both", order, "", 3, expected)
+  expect_report(order, none, 3, expected, options: "--sweep both")
 }
 
 test "a trial that completes without an optional group is clean" with scenarios {
@@ -394,7 +343,7 @@ test "a trial that completes without an optional group is clean" with scenarios 
 
     """
 
-  expect_sweep("--sweep fail", flow, "", 3, expected)
+  expect_report(flow, none, 3, expected, options: "--sweep fail")
 }
 
 test "a sweep leaves alone the steps that the script names or doesn't reach" with scenarios {
@@ -422,7 +371,7 @@ test "a sweep leaves alone the steps that the script names or doesn't reach" wit
 
     """
 
-  expect_sweep("--sweep fail", flow, "c: fail", 1, expected)
+  expect_report(flow, "c: fail", 1, expected, options: "--sweep fail")
 }
 
 test "a sweep in which everything completes exits with 0" with scenarios {
@@ -444,11 +393,12 @@ test "a sweep in which everything completes exits with 0" with scenarios {
 
     """
 
-  expect_sweep("--sweep hang", flow, "", 0, expected)
+  expect_report(flow, none, 0, expected, options: "--sweep hang")
 }
 
 test "the first rehearsal counts towards a sweep's exit code, but not its last line"
     with scenarios {
+  flow = `workflow w { do a undo ua  do b undo ub }`
   expected = """
     Without faults: w is stuck, and will never finish.
 
@@ -462,7 +412,7 @@ test "the first rehearsal counts towards a sweep's exit code, but not its last l
 
     """
 
-  expect_sweep("--sweep fail", `workflow w { do a undo ua  do b undo ub }`, "b: hang", 3, expected)
+  expect_report(flow, "b: hang", 3, expected, options: "--sweep fail")
 }
 
 test "a sweep carries on after a trial that would outlast the clock" with scenarios {
@@ -480,31 +430,27 @@ test "a sweep carries on after a trial that would outlast the clock" with scenar
 
     """
 
-  expect_sweep("--sweep fail", flow, "", 3, expected)
+  expect_report(flow, none, 3, expected, options: "--sweep fail")
 }
 
 test "a sweep is refused just as its first rehearsal would be" with scenarios {
-  with_tool(() => {
-    write_file("w", `workflow w { do a retry 999999999 undo ua }`)
-    (answers, cause) = each(
-      ("a: fail", "too long"),
-      ("a: fail after 9223372036854775807ms", "outlast the clock"),
-      ("b: fail", "no step named"),
-    )
+  flow = `workflow w { do a retry 999999999 undo ua }`
+  (answers, cause) = each(
+    ("a: fail", "too long"),
+    ("a: fail after 9223372036854775807ms", "outlast the clock"),
+    ("b: fail", "no step named"),
+  )
 
-    result = run_command("--sweep fail w -", input: answers)
-    expect result.exit_code == 2 and result.stdout == "" and result.stderr.contains(cause)
-    expect result == run_command("w -", input: answers)
-  })
+  result = rehearse(flow, answers, options: "--sweep fail")
+  expect result.exit_code == 2 and result.stdout == "" and result.stderr.contains(cause)
+  expect result == rehearse(flow, answers)
 }
 
 test "a sweep needs a kind that it knows" with scenarios {
-  with_tool(() => {
-    expect run_command("--sweep ok w")
-      == refusal("--sweep has to be one of fail, hang, both (see --help)")
-    expect run_command("--sweep w")
-      == refusal("too few arguments for WORKFLOW [SCRIPT]: expected at least 1 (see --help)")
-  })
+  expect run_tool("--sweep ok w", [("w", shop)])
+    == refusal("--sweep has to be one of fail, hang, both (see --help)")
+  expect run_tool("--sweep w", [("w", shop)])
+    == refusal("too few arguments for WORKFLOW [SCRIPT]: expected at least 1 (see --help)")
 }
 
 test "--undos lists the worst trial for each fault of an undo step" with scenarios {
@@ -532,7 +478,7 @@ test "--undos lists the worst trial for each fault of an undo step" with scenari
 
     """
 
-  expect_sweep("--sweep fail --undos", order, "", 3, expected)
+  expect_report(order, none, 3, expected, options: "--sweep fail --undos")
 }
 
 test "an undo step that starts in the first rehearsal is tried by itself" with scenarios {
@@ -569,13 +515,8 @@ test "an undo step that starts in the first rehearsal is tried by itself" with s
 
     """
 
-  expect_sweep(
-    "--sweep both --undos",
-    flow,
-    `announce: fail "no channel"  unmigrate: ok after 2s`,
-    3,
-    expected,
-  )
+  answers = `announce: fail "no channel"  unmigrate: ok after 2s`
+  expect_report(flow, answers, 3, expected, options: "--sweep both --undos")
 }
 
 test "a trial that's too long comes first, and doesn't stop the sweep" with scenarios {
@@ -608,7 +549,7 @@ test "a trial that's too long comes first, and doesn't stop the sweep" with scen
 
     """
 
-  expect_sweep("--sweep fail --undos", flow, "", 3, expected)
+  expect_report(flow, none, 3, expected, options: "--sweep fail --undos")
 }
 
 test "no more trials are built on one that can't be rehearsed" with scenarios {
@@ -634,22 +575,18 @@ test "no more trials are built on one that can't be rehearsed" with scenarios {
 
     """
 
-  expect_sweep("--sweep fail --undos", flow, "", 3, expected)
+  expect_report(flow, none, 3, expected, options: "--sweep fail --undos")
 }
 
 test "--undos needs a sweep" with scenarios {
-  with_tool(() => {
-    expect run_command("--undos w") == refusal("--undos needs --sweep (see --help)")
-  })
+  expect run_tool("--undos w", [("w", shop)]) == refusal("--undos needs --sweep (see --help)")
 }
 
 test "a sweep's line can be pasted even if its steps are named like answers" with scenarios {
+  flow = `workflow w { do ok undo fail  do hang undo nothing }`
   line = "  hang: fail  fail: hang  # leaves 1, first ok\n"
-  with_tool(() => {
-    write_file("w", `workflow w { do ok undo fail  do hang undo nothing }`)
-    expect run_command("--sweep both --undos w").stdout.contains("{line}\nNeeds a person")
-    expect_report(line, 3, "Left behind\n  ok  may or may not have been undone\n\n")
-  })
+  expect rehearse(flow, none, "--sweep both --undos").stdout.contains("{line}\nNeeds a person")
+  expect_in_report(flow, line, 3, "Left behind\n  ok  may or may not have been undone\n\n")
 }
 
 test "a sweep keeps neither a long name nor a rehearsal for each trial" {
@@ -674,7 +611,7 @@ test "a sweep tries a step that fails and then recovers" with scenarios {
 
     """
 
-  expect_sweep("--sweep fail", flow, "", 3, expected)
+  expect_report(flow, none, 3, expected, options: "--sweep fail")
 }
 
 test "a recovery counts the attempts after a group resumes, and is built on" with scenarios {
@@ -712,7 +649,7 @@ test "a recovery counts the attempts after a group resumes, and is built on" wit
 
     """
 
-  expect_sweep("--sweep both --undos", flow, "", 3, expected)
+  expect_report(flow, none, 3, expected, options: "--sweep both --undos")
 }
 
 // Tolerated failures
@@ -746,7 +683,7 @@ test "a workflow carries on after a failure that's tolerated" with scenarios {
     """
 
   answers = `create_account: fail "already exists"`
-  expect_exact_report(flow, answers, 0, expected)
+  expect_report(flow, answers, 0, expected)
 }
 
 test "a step is retried until it fails with a reason that it tolerates" with scenarios {
@@ -782,7 +719,7 @@ test "a step is retried until it fails with a reason that it tolerates" with sce
     """
 
   answers = `create_account: fail "busy", fail "duplicate" after 4s, ok`
-  expect_exact_report(flow, answers, 0, expected)
+  expect_report(flow, answers, 0, expected)
 }
 
 test "only the whole of one of the step's own reasons is tolerated" with scenarios {
@@ -823,7 +760,7 @@ test "only the whole of one of the step's own reasons is tolerated" with scenari
     """
 
   answers = `create_account: fail "Already exists", fail "already exists here", fail "taken", fail`
-  expect_exact_report(flow, answers, 1, expected)
+  expect_report(flow, answers, 1, expected)
 }
 
 test "a group that resumes doesn't repeat a tolerated failure" with scenarios {
@@ -866,7 +803,7 @@ test "a group that resumes doesn't repeat a tolerated failure" with scenarios {
     """
 
   answers = `create_database: fail "already exists"  deploy_site: fail, ok`
-  expect_exact_report(flow, answers, 0, expected)
+  expect_report(flow, answers, 0, expected)
 }
 
 test "a timeout isn't tolerated, and nor is an answer that comes too late" with scenarios {
@@ -898,7 +835,7 @@ test "a timeout isn't tolerated, and nor is an answer that comes too late" with 
     """
 
   answers = `create_account: fail "already exists" after 6s`
-  expect_exact_report(flow, answers, 3, expected)
+  expect_report(flow, answers, 3, expected)
 }
 
 test "a sweep's fault isn't tolerated" with scenarios {
@@ -920,17 +857,15 @@ test "a sweep's fault isn't tolerated" with scenarios {
 
     """
 
-  expect_sweep("--sweep fail", flow, "", 1, expected)
+  expect_report(flow, none, 1, expected, options: "--sweep fail")
 }
 
 test "an empty reason is refused, and so is `tolerate` on an undo step" with scenarios {
   start = "workflow signup \{\n  do create_account tolerate \"already exists\""
-  with_tool(() => {
-    write_file("w", start + ", \"\" undo delete_account\n}\n")
-    expect run_command("w") == refusal("w:2:48: a reason can't be empty")
-    write_file("w", start + "\n    undo delete_account tolerate \"not found\"\n}\n")
-    expect run_command("w") == refusal("w:3:25: an undo step can't tolerate a failure")
-  })
+  expect rehearse(start + ", \"\" undo delete_account\n}\n", none)
+    == refusal("w:2:48: a reason can't be empty")
+  expect rehearse(start + "\n    undo delete_account tolerate \"not found\"\n}\n", none)
+    == refusal("w:3:25: an undo step can't tolerate a failure")
 }
 
 test "a rollback doesn't delete an account that already existed" with scenarios {
@@ -969,7 +904,7 @@ test "a rollback doesn't delete an account that already existed" with scenarios 
     """
 
   answers = `create_account: fail "already exists"  activate_plan: fail`
-  expect_exact_report(flow, answers, 1, expected)
+  expect_report(flow, answers, 1, expected)
 }
 
 // Optional groups that have failed for good
@@ -1014,7 +949,7 @@ test "a declined card isn't charged again because another branch is retried" wit
 
     """
 
-  expect_exact_report(flow, `charge: fail "declined", ok  x: fail, ok`, 0, expected)
+  expect_report(flow, `charge: fail "declined", ok  x: fail, ok`, 0, expected)
 }
 
 test "a group can fail for good after it's stopped, but not if it has a retry left" with scenarios {
@@ -1076,46 +1011,39 @@ test "a group can fail for good after it's stopped, but not if it has a retry le
     """
 
   answers = `charge: fail "declined", ok  post: fail, ok  manual: fail, ok`
-  expect_exact_report(flow, answers, 0, expected)
+  expect_report(flow, answers, 0, expected)
 }
 
 test "a group that isn't resumed doesn't reach its limit again" with scenarios {
-  with_tool(() => {
-    late = `scope s { do a undo ua  scope o optional limit 0s { do b undo ub } }`
-    write_file("w", "workflow w retry 1 \{ parallel p \{ {late}  do x undo ux } }")
-    expect_report("x: fail, ok", 0, "it has failed for good\n  1s  o  failed, but is optional")
-  })
+  late = `scope s { do a undo ua  scope o optional limit 0s { do b undo ub } }`
+  flow = "workflow w retry 1 \{ parallel p \{ {late}  do x undo ux } }"
+  lines = "it has failed for good\n  1s  o  failed, but is optional"
+  expect_in_report(flow, "x: fail, ok", 0, lines)
 }
 
 // Slips
 
 test "a slip for `manually` is refused, and isn't run as an undo step" with scenarios {
-  with_tool(() => {
-    write_file("w", "workflow w \{\n  do b undo Manual\n  do c undo uc\n}\n")
-    expect run_command("w -", input: "c: fail") == refusal(
-      "w:2:13: an undo step can't be named `Manual`. Did you mean `undo manually` or `undo nothing`?"
-    )
-  })
+  flow = "workflow w \{\n  do b undo Manual\n  do c undo uc\n}\n"
+  expect rehearse(flow, "c: fail") == refusal(
+    "w:2:13: an undo step can't be named `Manual`. Did you mean `undo manually` or `undo nothing`?"
+  )
 }
 
 test "an option that's given twice is refused, however it's written" with scenarios {
-  with_tool(() => {
-    (arguments, option) = each(
-      ("--sweep hang --sweep fail w", "--sweep"),
-      ("--sweep fail --sweep fail w", "--sweep"),
-      ("--sweep=hang w --sweep fail", "--sweep"),
-      ("--undos --sweep fail --undos w", "--undos"),
-    )
+  (arguments, option) = each(
+    ("--sweep hang --sweep fail w", "--sweep"),
+    ("--sweep fail --sweep fail w", "--sweep"),
+    ("--sweep=hang w --sweep fail", "--sweep"),
+    ("--undos --sweep fail --undos w", "--undos"),
+  )
 
-    expect run_command(arguments) == refusal("{option} was given twice (see --help)")
-  })
+  expect run_tool(arguments, [("w", shop)]) == refusal("{option} was given twice (see --help)")
 }
 
 test "a file that's named like an option isn't a second use of it" with scenarios {
-  with_tool(() => {
-    write_file("--undos", shop)
-    expect run_command("--sweep fail --undos -- --undos") == run_command("--sweep fail --undos w")
-  })
+  expect run_tool("--sweep fail --undos -- --undos", [("--undos", shop)])
+    == run_tool("--sweep fail --undos w", [("w", shop)])
 }
 
 // The clock's end
@@ -1147,7 +1075,7 @@ test "a wait that's too long for the clock can be cut short" with scenarios {
 
     """
 
-  expect_exact_report(flow, "a: fail", 1, expected)
+  expect_report(flow, "a: fail", 1, expected)
 }
 
 test "so can an answer and a limit that fall due after its end" with scenarios {
@@ -1182,5 +1110,5 @@ test "so can an answer and a limit that fall due after its end" with scenarios {
 
     """
 
-  expect_exact_report(flow, "check: ok after 9223372036854775807ms", 1, expected)
+  expect_report(flow, "check: ok after 9223372036854775807ms", 1, expected)
 }
