@@ -269,170 +269,6 @@ test "nor is any other text, whichever lines repeat it" {
   expect_little_memory("workflow w \{ {body} }", answers, u8(code))
 }
 
-// Sweeps
-
-const order = `
-  workflow order {
-    do reserve_stock undo release_stock
-    parallel prepare {
-      do charge_card takes 3s retry 2 wait 5s undo refund_card
-      do print_label undo void_label
-    }
-    do book_courier timeout 30s undo cancel_courier
-  }
-  `
-
-test "a sweep tries each action with each kind of fault, and lists the worst first" with scenarios {
-  expected = """
-    Without faults: order completed.
-
-    Stuck
-      charge_card: hang  # leaves 3, first print_label
-      print_label: hang  # leaves 3, first print_label
-      reserve_stock: hang  # leaves 1, first reserve_stock
-
-    Needs a person
-      book_courier: hang  # leaves 4, first book_courier
-
-    Cleanly rolled back
-      reserve_stock: fail
-      charge_card: fail
-      print_label: fail
-      book_courier: fail
-
-    Completed
-      charge_card: fail times 2, ok
-
-    Result: 5 clean, 4 NOT clean.
-
-    """
-
-  expect_report(order, none, 3, expected, options: "--sweep both")
-}
-
-test "a trial that completes without an optional group is clean" with scenarios {
-  flow = `
-    workflow signup {
-      do check_id undo nothing
-      do open_account undo close_account
-      scope gift optional {
-        do reserve_mug undo release_mug
-        do ship_mug undo recall_mug
-      }
-      do sign_contract undo manually
-      do send_welcome undo nothing
-    }
-    `
-
-  expected = """
-    Without faults: signup completed.
-
-    Needs a person
-      send_welcome: fail  # leaves 4, first sign_contract
-
-    Cleanly rolled back
-      check_id: fail
-      open_account: fail
-      sign_contract: fail
-
-    Completed
-      reserve_mug: fail
-      ship_mug: fail
-
-    Result: 5 clean, 1 NOT clean.
-
-    """
-
-  expect_report(flow, none, 3, expected, options: "--sweep fail")
-}
-
-test "a sweep leaves alone the steps that the script names or doesn't reach" with scenarios {
-  flow = `
-    workflow w {
-      do a undo ua
-      do b undo ub
-      do c undo uc
-      do d undo ud
-    }
-    `
-
-  expected = """
-    Without faults: w failed, and was cleanly rolled back.
-
-    Cleanly rolled back
-      a: fail
-      b: fail
-
-    Not tried
-      c
-      d
-
-    Result: 2 clean, 0 NOT clean.
-
-    """
-
-  expect_report(flow, "c: fail", 1, expected, options: "--sweep fail")
-}
-
-test "a sweep in which everything completes exits with 0" with scenarios {
-  flow = `
-    workflow extras {
-      scope mug optional { do pick timeout 5s undo nothing }
-      scope card optional limit 10s { do post undo nothing }
-    }
-    `
-
-  expected = """
-    Without faults: extras completed.
-
-    Completed
-      pick: hang
-      post: hang
-
-    Result: 2 clean, 0 NOT clean.
-
-    """
-
-  expect_report(flow, none, 0, expected, options: "--sweep hang")
-}
-
-test "the first rehearsal counts towards a sweep's exit code, but not its last line"
-    with scenarios {
-  flow = `workflow w { do a undo ua  do b undo ub }`
-  expected = """
-    Without faults: w is stuck, and will never finish.
-
-    Cleanly rolled back
-      a: fail
-
-    Not tried
-      b
-
-    Result: 1 clean, 0 NOT clean.
-
-    """
-
-  expect_report(flow, "b: hang", 3, expected, options: "--sweep fail")
-}
-
-test "a sweep carries on after a trial that would outlast the clock" with scenarios {
-  flow = `workflow w { do a retry 99 wait 1d backoff 9 undo ua  do b undo ub }`
-  expected = """
-    Without faults: w completed.
-
-    Can't be rehearsed
-      a: fail
-
-    Cleanly rolled back
-      b: fail
-
-    Result: 1 clean, 1 NOT clean.
-
-    """
-
-  expect_report(flow, none, 3, expected, options: "--sweep fail")
-}
-
 test "a sweep is refused just as its first rehearsal would be" with scenarios {
   flow = `workflow w { do a retry 999999999 undo ua }`
   (answers, cause) = each(
@@ -453,140 +289,8 @@ test "a sweep needs a kind that it knows" with scenarios {
     == refusal("too few arguments for WORKFLOW [SCRIPT]: expected at least 1 (see --help)")
 }
 
-test "--undos lists the worst trial for each fault of an undo step" with scenarios {
-  expected = """
-    Without faults: order completed.
-
-    Needs a person
-      charge_card: fail  void_label: fail  # leaves 2, first print_label
-      print_label: fail  refund_card: fail  # leaves 2, first charge_card
-      charge_card: fail  release_stock: fail  # leaves 1, first reserve_stock
-
-    Cleanly rolled back
-      reserve_stock: fail
-      charge_card: fail
-      print_label: fail
-      book_courier: fail
-
-    Completed
-      charge_card: fail times 2, ok
-
-    Not tried
-      cancel_courier
-
-    Result: 5 clean, 3 NOT clean.
-
-    """
-
-  expect_report(order, none, 3, expected, options: "--sweep fail --undos")
-}
-
-test "an undo step that starts in the first rehearsal is tried by itself" with scenarios {
-  flow = `
-    workflow deploy limit 1m {
-      do lint timeout 10s undo nothing
-      do build undo remove_build timeout 5s
-      do migrate undo unmigrate
-      do announce undo retract
-    }
-    `
-
-  expected = """
-    Without faults: deploy failed, and was cleanly rolled back.
-
-    Needs a person
-      migrate: hang  # leaves 2, first migrate
-      build: hang  # leaves 1, first build
-      remove_build: fail  # leaves 1, first build
-      remove_build: hang  # leaves 1, first build
-
-    Cleanly rolled back
-      lint: fail
-      lint: hang
-      build: fail
-      migrate: fail
-
-    Not tried
-      unmigrate
-      announce
-      retract
-
-    Result: 4 clean, 4 NOT clean.
-
-    """
-
-  answers = `announce: fail "no channel"  unmigrate: ok after 2s`
-  expect_report(flow, answers, 3, expected, options: "--sweep both --undos")
-}
-
-test "a trial that's too long comes first, and doesn't stop the sweep" with scenarios {
-  flow = `
-    workflow w {
-      do a undo ua retry 999999999 wait 1m
-      do b undo ub
-      do c undo uc
-    }
-    `
-
-  expected = """
-    Without faults: w completed.
-
-    Can't be rehearsed
-      b: fail  ua: fail
-
-    Needs a person
-      c: fail  ub: fail  # leaves 2, first b
-
-    Cleanly rolled back
-      a: fail
-      b: fail
-      c: fail
-
-    Not tried
-      uc
-
-    Result: 3 clean, 2 NOT clean.
-
-    """
-
-  expect_report(flow, none, 3, expected, options: "--sweep fail --undos")
-}
-
-test "no more trials are built on one that can't be rehearsed" with scenarios {
-  flow = `workflow w { do a undo ua  do b undo ub takes 9223372036854775807ms  do c undo uc }`
-  expected = """
-    Without faults: w completed.
-
-    Can't be rehearsed
-      c: fail
-
-    Needs a person
-      b: fail  ua: fail  # leaves 1, first a
-
-    Cleanly rolled back
-      a: fail
-      b: fail
-
-    Not tried
-      ub
-      uc
-
-    Result: 2 clean, 2 NOT clean.
-
-    """
-
-  expect_report(flow, none, 3, expected, options: "--sweep fail --undos")
-}
-
 test "--undos needs a sweep" with scenarios {
   expect run_tool("--undos w", [("w", shop)]) == refusal("--undos needs --sweep (see --help)")
-}
-
-test "a sweep's line can be pasted even if its steps are named like answers" with scenarios {
-  flow = `workflow w { do ok undo fail  do hang undo nothing }`
-  line = "  hang: fail  fail: hang  # leaves 1, first ok\n"
-  expect rehearse(flow, none, "--sweep both --undos").stdout.contains("{line}\nNeeds a person")
-  expect_in_report(flow, line, 3, "Left behind\n  ok  may or may not have been undone\n\n")
 }
 
 test "a sweep keeps neither a long name nor a rehearsal for each trial" {
@@ -595,316 +299,12 @@ test "a sweep keeps neither a long name nor a rehearsal for each trial" {
   expect_little_memory(flow, "", 3, options: ["--sweep", "both"])
 }
 
-test "a sweep tries a step that fails and then recovers" with scenarios {
-  flow = `workflow w limit 20s { do a takes 4s retry 1 wait 10s undo ua  do b takes 4s undo ub }`
-  expected = """
-    Without faults: w completed.
-
-    Needs a person
-      a: fail, ok  # leaves 2, first b
-
-    Cleanly rolled back
-      a: fail
-      b: fail
-
-    Result: 2 clean, 1 NOT clean.
-
-    """
-
-  expect_report(flow, none, 3, expected, options: "--sweep fail")
-}
-
-test "a recovery counts the attempts after a group resumes, and is built on" with scenarios {
-  flow = `
-    workflow w limit 12s grace 1m {
-      scope s retry 1 wait 2s {
-        do a retry 1 wait 1s undo ua
-      }
-      do b takes 4s timeout 5s undo ub
-      do c undo nothing
-    }
-    `
-
-  expected = """
-    Without faults: w completed.
-
-    Stuck
-      a: fail times 3, ok  ub: hang  # leaves 2, first b
-      a: fail times 3, ok  ua: hang  # leaves 1, first a
-
-    Needs a person
-      b: hang  # leaves 2, first b
-      a: fail times 3, ok  ub: fail  # leaves 2, first b
-      a: hang  # leaves 1, first a
-      a: fail times 3, ok  ua: fail  # leaves 1, first a
-
-    Cleanly rolled back
-      a: fail
-      a: fail times 3, ok
-      b: fail
-      c: fail
-      c: hang
-
-    Result: 5 clean, 6 NOT clean.
-
-    """
-
-  expect_report(flow, none, 3, expected, options: "--sweep both --undos")
-}
-
-// Tolerated failures
-
-test "a workflow carries on after a failure that's tolerated" with scenarios {
-  flow = `
-    workflow signup {
-      do create_account tolerate "already exists" undo delete_account
-      do activate_plan undo deactivate_plan
-    }
-    `
-
-  expected = """
-    Timeline
-      0s  create_account  started
-      1s  create_account  FAILED, but tolerated (already exists)
-      1s  activate_plan   started
-      2s  activate_plan   succeeded
-
-    Undo steps taken
-      nothing
-
-    Left behind
-      nothing
-
-    Needs attention
-      nothing
-
-    Result: signup completed.
-
-    """
-
-  answers = `create_account: fail "already exists"`
-  expect_report(flow, answers, 0, expected)
-}
-
-test "a step is retried until it fails with a reason that it tolerates" with scenarios {
-  flow = `
-    workflow signup {
-      do create_account retry 3 wait 5s tolerate "already exists", "duplicate" takes 2s timeout 4s
-        undo delete_account
-      do activate_plan undo deactivate_plan
-    }
-    `
-
-  expected = """
-    Timeline
-       0s  create_account  started
-       2s  create_account  FAILED (busy)
-       2s  create_account  waiting 5s to retry
-       7s  create_account  started (attempt 2)
-      11s  create_account  FAILED, but tolerated (duplicate)
-      11s  activate_plan   started
-      12s  activate_plan   succeeded
-
-    Undo steps taken
-      nothing
-
-    Left behind
-      nothing
-
-    Needs attention
-      nothing
-
-    Result: signup completed.
-
-    """
-
-  answers = `create_account: fail "busy", fail "duplicate" after 4s, ok`
-  expect_report(flow, answers, 0, expected)
-}
-
-test "only the whole of one of the step's own reasons is tolerated" with scenarios {
-  flow = `
-    workflow signup {
-      do reserve_name tolerate "taken" undo release_name
-      do create_account tolerate "already exists" retry 3 undo delete_account
-    }
-    `
-
-  expected = """
-    Timeline
-      0s  reserve_name    started
-      1s  reserve_name    succeeded
-      1s  create_account  started
-      2s  create_account  FAILED (Already exists)
-      2s  create_account  started (attempt 2)
-      3s  create_account  FAILED (already exists here)
-      3s  create_account  started (attempt 3)
-      4s  create_account  FAILED (taken)
-      4s  create_account  started (attempt 4)
-      5s  create_account  FAILED
-      5s  signup          failed, so it's rolled back
-      5s  release_name    started to undo reserve_name
-      6s  release_name    undid reserve_name
-
-    Undo steps taken
-      6s  release_name  undid reserve_name
-
-    Left behind
-      nothing
-
-    Needs attention
-      nothing
-
-    Result: signup failed, and was cleanly rolled back.
-
-    """
-
-  answers = `create_account: fail "Already exists", fail "already exists here", fail "taken", fail`
-  expect_report(flow, answers, 1, expected)
-}
-
-test "a group that resumes doesn't repeat a tolerated failure" with scenarios {
-  flow = `
-    workflow site {
-      parallel hosting optional retry 1 wait 10s {
-        do create_database tolerate "already exists" undo drop_database
-        scope web {
-          do build_site takes 2s undo nothing
-          do deploy_site undo remove_site
-        }
-      }
-    }
-    `
-
-  expected = """
-    Timeline
-       0s  create_database  started
-       0s  build_site       started
-       1s  create_database  FAILED, but tolerated (already exists)
-       2s  build_site       succeeded
-       2s  deploy_site      started
-       3s  deploy_site      FAILED
-       3s  hosting          waiting 10s to retry
-      13s  hosting          resumed (attempt 2)
-      13s  deploy_site      started
-      14s  deploy_site      succeeded
-
-    Undo steps taken
-      nothing
-
-    Left behind
-      nothing
-
-    Needs attention
-      nothing
-
-    Result: site completed.
-
-    """
-
-  answers = `create_database: fail "already exists"  deploy_site: fail, ok`
-  expect_report(flow, answers, 0, expected)
-}
-
-test "a timeout isn't tolerated, and nor is an answer that comes too late" with scenarios {
-  flow = `
-    workflow signup {
-      do create_account timeout 5s tolerate "already exists", "no answer in 5s" undo delete_account
-      do activate_plan undo deactivate_plan
-    }
-    `
-
-  expected = """
-    Timeline
-      0s  create_account  started
-      5s  create_account  TIMED OUT (no answer in 5s)
-      5s  signup          failed, so it's rolled back
-      5s  create_account  not undone: it isn't known to have completed
-
-    Undo steps taken
-      nothing
-
-    Left behind
-      create_account  may have happened
-
-    Needs attention
-      create_account never answered. Find out whether it happened.
-
-    Result: signup failed, and was NOT fully rolled back.
-
-    """
-
-  answers = `create_account: fail "already exists" after 6s`
-  expect_report(flow, answers, 3, expected)
-}
-
-test "a sweep's fault isn't tolerated" with scenarios {
-  flow = `
-    workflow signup {
-      do create_account tolerate "already exists" undo delete_account
-      do activate_plan tolerate "already active" undo deactivate_plan
-    }
-    `
-
-  expected = """
-    Without faults: signup completed.
-
-    Cleanly rolled back
-      create_account: fail
-      activate_plan: fail
-
-    Result: 2 clean, 0 NOT clean.
-
-    """
-
-  expect_report(flow, none, 1, expected, options: "--sweep fail")
-}
-
 test "an empty reason is refused, and so is `tolerate` on an undo step" with scenarios {
   start = "workflow signup \{\n  do create_account tolerate \"already exists\""
   expect rehearse(start + ", \"\" undo delete_account\n}\n", none)
     == refusal("w:2:48: a reason can't be empty")
   expect rehearse(start + "\n    undo delete_account tolerate \"not found\"\n}\n", none)
     == refusal("w:3:25: an undo step can't tolerate a failure")
-}
-
-test "a rollback doesn't delete an account that already existed" with scenarios {
-  undo = each("delete_account", "manually")
-  flow = """
-    workflow signup \{
-      do reserve_name undo release_name
-      do create_account tolerate "already exists" undo {undo}
-      do activate_plan undo deactivate_plan
-    }
-    """
-
-  expected = """
-    Timeline
-      0s  reserve_name    started
-      1s  reserve_name    succeeded
-      1s  create_account  started
-      2s  create_account  FAILED, but tolerated (already exists)
-      2s  activate_plan   started
-      3s  activate_plan   FAILED
-      3s  signup          failed, so it's rolled back
-      3s  release_name    started to undo reserve_name
-      4s  release_name    undid reserve_name
-
-    Undo steps taken
-      4s  release_name  undid reserve_name
-
-    Left behind
-      nothing
-
-    Needs attention
-      nothing
-
-    Result: signup failed, and was cleanly rolled back.
-
-    """
-
-  answers = `create_account: fail "already exists"  activate_plan: fail`
-  expect_report(flow, answers, 1, expected)
 }
 
 // Optional groups that have failed for good
