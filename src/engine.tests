@@ -120,13 +120,13 @@ test "waits that outgrow the clock are an error" {
   expect starts("do a retry 99 wait 1s backoff 2 undo A", "a: fail") fails ClockOverflow {}
 }
 
-test "so is a limit beyond the clock's end, but only if it's reached" {
+test "a limit beyond the clock's end is an error only if it's reached" {
   body = `do a undo A  scope s limit 9223372036854775807ms { do b undo B }`
   expect starts(body, "") == "0s a, 1s b: completed"
   expect starts(body, "b: hang") fails ClockOverflow {}
 }
 
-test "and a grace that ends there, but only if there's a step to cut off" {
+test "a grace that ends beyond the clock's end is an error only if there's a step to cut off" {
   body = `scope o optional { do a undo A  do b undo B }`
   settings = "limit 1m grace 9223372036854775807ms"
   expect starts(body, "b: fail  A: hang", settings) == "0s a, 1s b, 2s A: stuck"
@@ -307,7 +307,7 @@ test "a resumed optional group doesn't repeat a step that timed out" {
   expect starts(body, "x: fail, ok  b: hang, ok", "retry 1") == "0s x, 0s b, 5s x: completed"
 }
 
-test "nor does it start anything else, whichever way round its branches are written" {
+test "nothing starts again in an optional group after a timeout, in either order of its branches" {
   slow = `scope s { do c takes 10s undo C  do d undo manually }`
   check = `do b timeout 5s undo nothing`
   (written, first_starts) =

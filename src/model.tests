@@ -265,36 +265,36 @@ fn compare(seed: Int, style: Style, is_lenient: Bool = false) {
     == (seed, model.lines.map(line => line.1))
 }
 
-test "without parallel groups, everything happens just when the model says" {
+test "timelines match the model without parallel groups" {
   set_time_limit(120s)
   for seed in 0..2000 { compare(seed, :plain) }
 }
 
-test "so it does with them, and with limits that tie with answers and starts" {
+test "timelines match the model with parallel groups, and limits that tie with other events" {
   set_time_limit(120s)
   for seed in 0..2000 { compare(seed, :tangled) }
 }
 
-test "and when many steps fail or time out" {
+test "timelines match the model when many steps fail or time out" {
   set_time_limit(120s)
   for seed in 0..1000 { compare(seed, :troubled) }
 }
 
-test "and when optional groups often fail at the very moment of a limit" {
+test "timelines match the model when optional groups often fail at the very moment of a limit" {
   set_time_limit(120s)
   for seed in 0..2000 { compare(seed, :crowded) }
 }
 
-test "and when they often fail for good while they're stopped" {
+test "timelines match the model when optional groups often fail for good while they're stopped" {
   set_time_limit(120s)
   for seed in 0..2000 { compare(seed, :racing) }
 }
 
-test "and when steps tolerate some of their failures" {
+test "timelines match the model when steps tolerate some of their failures" {
   set_time_limit(120s)
   for seed in 0..2000 { compare(seed, Style.all[seed % 4], is_lenient: true) }
 }
 
-test "and for any other seed" (seed: Int) {
+test "a timeline matches the model for any seed" (seed: Int) {
   compare(seed, each(Style.tangled, Style.troubled, Style.crowded, Style.racing), each(false, true))
 }

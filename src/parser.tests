@@ -115,7 +115,7 @@ test "no undo step's name says that there's no undo step, whatever its capitals"
   }
 }
 
-test "such a name may be part of an undo step's, or be an action's or a group's" {
+test "a word like `manual` may be part of an undo step's name, or name an action or a group" {
   word = each("manual", "Manually", "none", "NOTHING")
   name = each("{word}_undo", "{word}-1", "{word}.", "{word}s", "un{word}")
   expect parse("workflow w \{ do {word} undo {name} }").step(1, :undo) == Step { name }

@@ -284,7 +284,7 @@ test "a random workflow keeps every rule" (seed: Int) {
   _ = audit(seed, style, each(false, true))
 }
 
-test "so do a thousand more, which between them end in every way and give every reason" {
+test "the rules hold in workflows that between them end in every way and give every reason" {
   set_time_limit(120s)
   var results = Set<Text>()
   var unsaid: List<Text> = [
@@ -317,12 +317,12 @@ test "so do a thousand more, which between them end in every way and give every 
   expect unsaid == []
 }
 
-test "and two thousand in which many steps fail or time out" {
+test "the rules hold when many steps fail or time out" {
   set_time_limit(120s)
   for seed in 0..2000 { _ = audit(seed, :troubled) }
 }
 
-test "and two thousand whose optional groups often fail for good while they're stopped" {
+test "the rules hold when optional groups often fail for good while they're stopped" {
   set_time_limit(120s)
   var not_resumed = 0
   for seed in 0..2000 {
@@ -332,7 +332,7 @@ test "and two thousand whose optional groups often fail for good while they're s
   expect not_resumed > 20
 }
 
-test "and two thousand whose steps tolerate failures, which then end in every way" {
+test "the rules hold when steps tolerate failures, however the workflow then ends" {
   set_time_limit(120s)
   var results = Set<Text>()
   for seed in 0..2000 {

@@ -39,7 +39,7 @@ test "a wait that's too long for the clock can be cut short" {
   expect_report(flow, "a: fail", 1, expected)
 }
 
-test "so can an answer and a limit that fall due after its end" {
+test "an answer and a limit that fall due after the clock's end can be cut short" {
   flow = `
     workflow w limit 1m {
       do a undo ua

@@ -34,7 +34,7 @@ test "a long reason isn't kept once for each retry" {
 }
 
 // Each kind of line that a retry repeats, with the long text in each place that it can come from.
-test "nor is any other text, whichever lines repeat it" {
+test "no long text is kept once for each retry, whichever lines repeat it" {
   stopped = `do a takes 0s undo ua  scope o optional { do LONG timeout 5s undo nothing }`
   (body, answers, code) = each(
     ("do LONG retry 500 wait 1s undo ua", "LONG: fail", 1),

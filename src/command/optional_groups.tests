@@ -54,7 +54,7 @@ test "a rollback whose last undo answers at the very moment of a limit is in tim
   expect_report(flow, "ship: fail", 0, expected)
 }
 
-test "so is one that begins at that moment, and has nothing to undo" {
+test "a rollback that begins at the very moment of a limit is in time if it has nothing to undo" {
   flow = `
     workflow w limit 2s {
       do pay undo refund
@@ -92,7 +92,7 @@ test "so is one that begins at that moment, and has nothing to undo" {
   expect_report(flow, "pack: fail", 0, expected)
 }
 
-test "but an undo step starts after that moment's limits, even if it takes no time" {
+test "an undo step that starts at the very moment of a limit is late, even if it takes no time" {
   flow = `
     workflow w limit 3s {
       do pay undo refund
