@@ -92,6 +92,43 @@ test "a rollback that begins at the very moment of a limit is in time if it has 
   expect_report(flow, "pack: fail", 0, expected)
 }
 
+test "an action that was about to start is passed over at the very moment of a limit" {
+  flow = `
+    workflow w limit 1s {
+      parallel o optional {
+        scope s { do a undo nothing  do b undo ub }
+        do c undo uc
+      }
+    }
+    `
+
+  expected = """
+    Timeline
+      0s  a  started
+      0s  c  started
+      1s  a  succeeded
+      1s  c  FAILED
+      1s  o  failed, but is optional, so it alone is rolled back
+
+    Undo steps taken
+      nothing
+
+    Left behind
+      nothing
+
+    Needs attention
+      nothing
+
+    Completed without
+      o
+
+    Result: w completed.
+
+    """
+
+  expect_report(flow, "c: fail", 0, expected)
+}
+
 test "an undo step that starts at the very moment of a limit is late, even if it takes no time" {
   flow = `
     workflow w limit 3s {
@@ -244,6 +281,59 @@ test "the timeline says why an optional group wasn't resumed" {
   body = `parallel p { do a undo un-a  scope o optional { do b timeout 5s undo nothing } }`
   flow = "workflow w retry 1 \{ {body} }"
   expect_in_report(flow, "a: fail, ok  b: hang", 0, "5s  o  not resumed: b may have succeeded")
+}
+
+test "a group that isn't resumed names its step that timed out, even if another failed first" {
+  flow = `
+    workflow w retry 1 wait 1s {
+      parallel p {
+        parallel o optional {
+          do a takes 3s undo ua
+          do b timeout 5s undo ub
+          do c takes 4s undo uc
+        }
+        do x takes 2s undo ux
+      }
+    }
+    `
+
+  expected = """
+    Timeline
+      0s  a   started
+      0s  b   started
+      0s  c   started
+      0s  x   started
+      2s  x   FAILED
+      3s  a   FAILED
+      4s  c   succeeded
+      5s  b   TIMED OUT (no answer in 5s)
+      5s  w   waiting 1s to retry
+      6s  w   resumed (attempt 2)
+      6s  o   not resumed: b may have succeeded
+      6s  o   failed, but is optional, so it alone is rolled back
+      6s  b   not undone: it isn't known to have completed
+      6s  uc  started to undo c
+      6s  x   started
+      7s  uc  undid c
+      8s  x   succeeded
+
+    Undo steps taken
+      7s  uc  undid c
+
+    Left behind
+      b  may have happened
+
+    Needs attention
+      b never answered. Find out whether it happened.
+
+    Completed without
+      o
+
+    Result: w completed, but an optional part was NOT cleanly rolled back.
+
+    """
+
+  expect_report(flow, "a: fail  b: hang  x: fail, ok", 3, expected)
 }
 
 test "a group that isn't resumed doesn't reach its limit again" {

@@ -248,3 +248,37 @@ test "a sweep's fault isn't tolerated" {
 
   expect_report(flow, none, 1, expected, options: "--sweep fail")
 }
+
+test "a sweep never tries the undo step of a failure that the script has tolerated" {
+  flow = `
+    workflow w {
+      do a tolerate "exists" undo ua
+      do b retry 1 undo ub
+      do c undo uc
+    }
+    `
+
+  expected = """
+    Without faults: w completed.
+
+    Needs a person
+      c: fail  ub: fail  # leaves 1, first b
+
+    Cleanly rolled back
+      b: fail
+      c: fail
+
+    Completed
+      b: fail, ok
+
+    Not tried
+      a
+      ua
+      uc
+
+    Result: 3 clean, 1 NOT clean.
+
+    """
+
+  expect_report(flow, `a: fail "exists"`, 3, expected, options: "--sweep fail --undos")
+}
