@@ -1,6 +1,6 @@
 // Judges a rehearsal by what its ledger says happened.
-import ./engine { Rehearsal }
 import ./ledger { Entry, Ledger }
+import ./rehearsal { Rehearsal }
 import ./workflow { Workflow }
 
 pub type Verdict =

@@ -1,3 +1,4 @@
+import ./engine
 import ./parser
 import ./script
 

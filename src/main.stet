@@ -8,6 +8,7 @@ import ./engine
 import ./findings { Outcome, Verdict }
 import ./ledger { Ledger }
 import ./parser
+import ./rehearsal { Rehearsal }
 import ./report
 import ./script { Script }
 import ./sweep
@@ -63,7 +64,7 @@ fn load_inputs(options: Options) -> (Workflow, Script) {
   (flow, answers)
 }
 
-fn rehearse_or_refuse(flow: Workflow, take answers: Script) -> engine.Rehearsal {
+fn rehearse_or_refuse(flow: Workflow, take answers: Script) -> Rehearsal {
   engine.rehearse(flow, answers) catch e {
     message: Text = match e {
       agenda.ClockOverflow(_) => "the rehearsal would outlast the clock's 292 million years"
@@ -122,7 +123,7 @@ fn run_sweep(options: Options, choice: sweep.Choice) -> Outcome {
 }
 
 // What an exit code tells a calling script about the rehearsal.
-spec fn is_told_by(rehearsal: engine.Rehearsal, code: u8) -> Bool {
+spec fn is_told_by(rehearsal: Rehearsal, code: u8) -> Bool {
   is_tidy = findings.is_tidy(rehearsal)
   match code {
     0 => rehearsal.ending == :completed and is_tidy

@@ -1,8 +1,8 @@
 // Words a rehearsal or a sweep for the person who asked for it.
 import unicode
-import ./engine { Rehearsal }
 import ./findings { Outcome, Verdict }
 import ./ledger { Entry, Event, Ledger, Move, Side }
+import ./rehearsal { Rehearsal }
 import ./spans
 import ./sweep { Fault, Sweep, Trial }
 import ./workflow { Workflow }

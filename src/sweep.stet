@@ -1,9 +1,10 @@
 // Rehearses a script again with a fault added to each step in turn, to find those that end badly.
 part proofs/sweep
 
-import ./engine { Rehearsal }
+import ./engine
 import ./findings { Outcome }
 import ./ledger { Side }
+import ./rehearsal { Rehearsal }
 import ./script { Script }
 import ./workflow { Workflow }
 
