@@ -18,19 +18,22 @@ type Phase = idle | busy(Side) | finished | unwound
 // How an attempt ends in the outside world, which knows nothing of what's tolerated.
 type Fate = Move where it is :succeeded | :failed | :unanswered
 
+// Why a node may never be attempted again. An outer retry gives a node its retries and its time
+// afresh, but can't lift a ban.
+type Ban =
+  | failed_for_good       // It rolls itself back, and a failure has left it no retry to take.
+  | doubtful(step: Text)  // It can't finish without this step, which went unanswered.
+
+// A node's progress starts afresh each time that it's begun, on either side.
 data Progress {
   phase: Phase = :idle,
   attempts: Int = 0,
   is_stopped: Bool = false,  // A group around it has failed, so it mustn't start anything new.
   is_late: Bool = false,     // It has reached its limit.
 
-  // A step that went unanswered, and without which the node can't finish. An outer retry gives a
-  // node its retries and its time afresh, but can't take this away.
-  doubtful_step: Text? = none,
-
-  // For a group that rolls itself back: a failure has left it no retry to take. An outer retry
-  // can't take this away either.
-  has_failed_for_good: Bool = false,
+  // One of an action's attempts has failed, or a group's latest attempt has. A group's fails at
+  // once, even if its steps are still running.
+  has_failed: Bool = false,
 
   // For an action: how the attempt that's under way will end.
   coming: (Fate, Text)? = none,
@@ -38,12 +41,6 @@ data Progress {
   // For a group, in its current attempt or its rollback.
   children_visited: Size = 0,
   children_busy: Size = 0,
-  has_failed: Bool = false,
-}
-
-// Whether the node mustn't be tried again, even if it has retries left.
-fn Progress.is_final(self) -> Bool {
-  @is_late or @has_failed_for_good or @doubtful_step is not none
 }
 
 type Engine {
@@ -52,6 +49,7 @@ type Engine {
   ledger: Ledger,
   agenda: Agenda,
   progress: List<Progress>,
+  bans: List<Ban?>,
   max_lines: Size,
   is_anything_left: Bool = false,  // A rollback has left an action in effect.
 
@@ -109,6 +107,7 @@ pub fn rehearse(
     ledger: Ledger(flow.roles()),
     agenda: Agenda(),
     progress: List.filled(flow.nodes.size, Progress {}),
+    bans: List.filled(flow.nodes.size, none),
     max_lines,
   }
 
@@ -176,24 +175,21 @@ fn Engine.record(edit self, node: Size, move: Move, detail: Str) {
 fn Engine.remark(edit self, node: Size, detail: Str) { @add_line(node, :remark, detail) }
 
 fn Engine.begin(edit self, node: Size, side: Side) {
-  doubtful_step = if side == :forward { @progress[node].doubtful_step.take() } else { none }
-  has_failed_for_good = side == :forward and @progress[node].has_failed_for_good
-  if doubtful_step is some(step) {
-    @remark(node, "not resumed: {step} may have succeeded")
-  } else if has_failed_for_good {
-    @remark(node, "not resumed: it has failed for good")
-  }
-
-  @progress[node] = Progress { phase: :busy(side), doubtful_step, has_failed_for_good }
-  @agenda.set(node, if side == :forward { :wake } else { :pass }, 0)
+  @progress[node] = Progress { phase: :busy(side) }
   @cancel_limit(node)
-  if side == :forward and not has_failed_for_good and @flow.limit(node) is some(limit) {
-    @agenda.set(node, :limit, limit.within)
+  if side == :undo { return @agenda.set(node, :pass, 0) }
+
+  // A banned group gives up as soon as it wakes. It makes no attempt, so it has no limit to reach.
+  @agenda.set(node, :wake, 0)
+  match @bans[node] {
+    some(:doubtful(step)) => @remark(node, "not resumed: {step} may have succeeded")
+    some(:failed_for_good) => @remark(node, "not resumed: it has failed for good")
+    none => if @flow.limit(node) is some(limit) { @agenda.set(node, :limit, limit.within) }
   }
 }
 
 fn Engine.wake(edit self, node: Size) {
-  if @progress[node].is_stopped or @progress[node].is_final() { return @give_up(node) }
+  if @progress[node].is_stopped or @is_final(node) { return @give_up(node) }
 
   if @flow.nodes[node].kind is :group(_) { @try_group(node) } else { @start_attempt(node) }
 }
@@ -285,15 +281,15 @@ fn judge(step: Step, fate: Fate, detail: Str) -> Move {
 
 fn Engine.end_attempt(edit self, node: Size) {
   (fate, detail) = @progress[node].coming.take() else panic("an answer's alarm is set with it")
-  move = judge(@flow.step(node, @side(node)), fate, detail)
+  step = @flow.step(node, @side(node))
+  move = judge(step, fate, detail)
   @record(node, move, detail)
 
   if move is :succeeded | :tolerated {
     return @end(node, if @side(node) == :forward { :finished } else { :unwound })
   }
 
-  doubtful_step: Text? = if move == :unanswered { @flow.step(node, @side(node)).name } else { none }
-  @fail_attempt(node, doubtful_step)
+  @fail_upward(node, if move == :unanswered { :doubtful(step.name) } else { :failed_for_good })
   @retry_or_give_up(node)
 }
 
@@ -345,41 +341,34 @@ fn Engine.is_over(self, node: Size, side: Side) -> Bool {
 
 // Failures
 
-// Deals with a step that has failed or gone unanswered, or a group that has reached its limit.
-fn Engine.fail_attempt(edit self, node: Size, doubtful_step: Text?) {
-  @fail_upward(node, doubtful_step)
-  if @side(node) == :forward and @group_lost_with(node) is some(group) {
-    @progress[group].has_failed_for_good = true
-  }
-}
-
-// Returns the group that fails for good with this node, or none if there's a retry left on the way
-// up to it. It makes no difference whether they've been stopped.
-fn Engine.group_lost_with(self, node: Size) -> Size? {
-  if @has_retry_left(node) { return none }
-  if @flow.rolls_itself_back(node) { return node }
-  @group_lost_with(try @flow.nodes[node].parent)
-}
-
 // Marks the node's attempt as failed, and those of the groups around it if it can't recover. This
 // doesn't wait for the running steps to answer, so that no other branch starts more work meanwhile.
-// `doubtful_step` is the step that went unanswered, if that's the cause.
-fn Engine.fail_upward(edit self, node: Size, doubtful_step: Text?) {
-  if doubtful_step is some(step) {
+// The group that rolls itself back gets `ban`, unless there's a retry left on the way up to it.
+fn Engine.fail_upward(edit self, node: Size, ban: Ban?) {
+  // A step that went unanswered rules out every retry on the way.
+  if ban is some(:doubtful(step)) {
     if @may_retry(node) { @remark(node, "not retried: {step} may have succeeded") }
-    @progress[node].doubtful_step = step
+    @bans[node] = ban
   }
 
   if not @progress[node].has_failed { @stop_children(node) }
   @progress[node].has_failed = true
   if @may_retry(node) or @side(node) == :undo { return }
 
-  parent = @flow.nodes[node].parent else return
-  if not @flow.rolls_itself_back(node) {
-    @fail_upward(parent, doubtful_step)
-  } else if @is_limit_due(parent) {
-    // Its rollback can't wait for the starts' turn, which comes after that limit.
-    @agenda.set(node, :pass, 0)
+  // A node that's been stopped can't take its retry now, but having one still averts the ban.
+  earned = if @has_retry_left(node) { none } else { ban }
+  if @flow.rolls_itself_back(node) { return @prepare_rollback(node, earned) }
+  @fail_upward(@flow.nodes[node].parent else panic("the workflow rolls itself back"), earned)
+}
+
+// Deals with a failure that has come up to the group where it stops.
+fn Engine.prepare_rollback(edit self, group: Size, ban: Ban?) {
+  // A later failure neither lifts a ban nor hides a step that went unanswered.
+  if @bans[group] is none { @bans[group] = ban }
+
+  // Its rollback can't wait for the starts' turn if an outer limit comes before that.
+  if @flow.nodes[group].parent is some(parent) and @is_limit_due(parent) {
+    @agenda.set(group, :pass, 0)
   }
 }
 
@@ -418,9 +407,11 @@ fn Engine.retry(self, node: Size) -> Retry {
   }
 }
 
+// Whether the node mustn't be tried again, even if it hasn't used up its retries.
+fn Engine.is_final(self, node: Size) -> Bool { @progress[node].is_late or @bans[node] is not none }
+
 fn Engine.has_retry_left(self, node: Size) -> Bool {
-  progress = @progress[node]
-  progress.attempts <= @retry(node).count and not progress.is_final()
+  @progress[node].attempts <= @retry(node).count and not @is_final(node)
 }
 
 fn Engine.may_retry(self, node: Size) -> Bool {
@@ -482,7 +473,7 @@ fn Engine.reach_limit(edit self, node: Size) {
   limit = @flow.limit(node) else panic("only a group with a limit sets this alarm")
   @remark(node, "REACHED ITS LIMIT of {spans.text(limit.within)}")
   @progress[node].is_late = true
-  @fail_attempt(node, none)
+  @fail_upward(node, :failed_for_good)
   @cut_wait_short(node)
   @agenda.set(node, :cutoff, limit.grace)
 }
