@@ -1,15 +1,17 @@
 // The pretend clock, and the alarms that are set on it.
 import ./spans { Millis }
 
-// Alarms for the same moment ring in this order, and then in the order of their nodes. So an answer
+// Alarms for the same moment ring by their turn, and then in the order of their nodes. So an answer
 // at the very moment of a limit counts, as does a rollback with no undo step left, and no step
 // starts at the moment when it should be stopped.
-pub type Alarm =
-  | answer  // an attempt at a step ends
-  | pass    // a rollback comes to a node, or comes back to a group
-  | limit   // a group's time is up
-  | cutoff  // a group's grace is up
-  | wake    // a step or a group may begin an attempt
+pub table Alarm | turn: Int {
+  answer        | 0  // an attempt at a step ends
+  call_off      | 1  // a failed optional group drops what it was about to start
+  pass          | 1  // a rollback comes to a node, or comes back to a group
+  limit         | 2  // a group's time is up
+  cutoff        | 3  // a group's grace is up
+  wake          | 4  // a step or a group may begin an attempt
+}
 
 pub data ClockOverflow {}
 
@@ -26,7 +28,7 @@ data Booking { at: Time, alarm: Alarm, node: Size }
 pub type Agenda { now: Time, due: Map<(Size, Alarm), Time>, queue: Heap<Booking> }
 
 fn rings_before(a: Booking, b: Booking) -> Bool {
-  (a.at, Int(a.alarm), a.node) < (b.at, Int(b.alarm), b.node)
+  (a.at, a.alarm.turn, a.node) < (b.at, b.alarm.turn, b.node)
 }
 
 // Returns a queue with just the alarms that are set.
@@ -66,7 +68,7 @@ pub fn Agenda.ring_next(edit self) -> (Size, Alarm)? {
   }
 }
 
-test "alarms ring by time, kind and node, unless they've been moved or canceled" {
+test "alarms ring by time, turn and node, unless they've been moved or canceled" {
   var agenda = Agenda()
   for node in reverse 0..4 { agenda.set(node, :wake, 5) }
   agenda.set(9, :answer, 5)
@@ -82,6 +84,16 @@ test "alarms ring by time, kind and node, unless they've been moved or canceled"
   agenda.set(0, :wake, Int.max_value())
   expect agenda.read_clock() == 5 and agenda.ring_next() is not none
   expect agenda.read_clock() fails ClockOverflow {}
+}
+
+test "calling off and passing share a turn, so they ring in the order of their nodes" {
+  var agenda = Agenda()
+  alarms: List<Alarm> = [:pass, :call_off, :pass]
+  for node, alarm in reverse alarms { agenda.set(node, alarm, 0) }
+
+  for node, alarm in alarms {
+    expect agenda.ring_next() is some(rung) and rung.0 == node and rung.1 == alarm
+  }
 }
 
 test "a limit that's set and canceled at each retry doesn't pile up" {

@@ -115,6 +115,7 @@ pub fn rehearse(
   while engine.agenda.ring_next() is some((node, alarm)) {
     match alarm {
       :answer => engine.end_attempt(node)
+      :call_off => engine.call_off(node)
       :pass => engine.pass(node)
       :limit => engine.reach_limit(node)
       :cutoff => engine.cut_off(node, "cut off by {flow.name(node)}'s limit")
@@ -197,12 +198,7 @@ fn Engine.wake(edit self, node: Size) {
 // Takes a rollback into, through or out of a group, or over an action. An undo step is a new start,
 // so it waits until this moment's limits have counted.
 fn Engine.pass(edit self, node: Size) {
-  // An optional group may have been stopped from outside since it set this alarm.
-  if @progress[node].is_stopped { return }
-
-  if @side(node) == :forward {
-    @call_off_starts(node)
-  } else if @flow.nodes[node].kind is :group(_) {
+  if @flow.nodes[node].kind is :group(_) {
     @advance(node)
   } else if @can_undo(node) {
     @agenda.set(node, :wake, 0)
@@ -368,8 +364,13 @@ fn Engine.prepare_rollback(edit self, group: Size, ban: Ban?) {
 
   // Its rollback can't wait for the starts' turn if an outer limit comes before that.
   if @flow.nodes[group].parent is some(parent) and @is_limit_due(parent) {
-    @agenda.set(group, :pass, 0)
+    @agenda.set(group, :call_off, 0)
   }
+}
+
+// Hurries a failed optional group on to its rollback, unless it's since been stopped from outside.
+fn Engine.call_off(edit self, group: Size) {
+  if not @progress[group].is_stopped { @call_off_starts(group) }
 }
 
 // Ends the parts of a failed group that were about to make their first attempt.
