@@ -91,16 +91,7 @@ fn trial_line(flow: Workflow, trial: Trial) -> Text {
   line + "\n"
 }
 
-fn script_line(flow: Workflow, fault: Fault) -> Text {
-  answers: Text = match fault.kind {
-    :fail => "fail"
-    :hang => "hang"
-    :recover(1) => "fail, ok"
-    :recover(failures) => "fail times {failures}, ok"
-  }
-
-  "{fault.step(flow)}: {answers}"
-}
+fn script_line(flow: Workflow, fault: Fault) -> Text { "{fault.step(flow)}: {fault.answers()}" }
 
 fn result_words(flow: Workflow, rehearsal: Rehearsal) -> Text {
   "{flow.name(workflow.root)} {summary(findings.verdict(rehearsal))}"

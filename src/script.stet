@@ -20,16 +20,14 @@ pub fn Script.new() -> Script { Script { cues: Map() } }
 
 pub fn Script.names(self, step: Str) -> Bool { @cues.has(step) }
 
-// Adds a line in which the step fails this many times, and then gives `reply` to every attempt.
-pub fn Script.add(edit self, step: Str, take reply: Reply, failures: Size = 0) {
+// Adds a line for the step. `answers` is what a script would have after the colon.
+pub fn Script.add(edit self, step: Str, answers: Str) {
   require not @names(step)
 
-  var repeats = Deque<Repeat>()
-  if failures > 0 {
-    repeats.push_back(Repeat { answer: Answer { reply: :fail("") }, times: failures })
-  }
-
-  @cues[step] = Cue { repeats, last: Answer { reply } }
+  var input = Reader(answers)
+  cue = parse_cue(edit input)
+  if not input.is_at_end() { fail input.expected("the end of the answers") }
+  @cues[step] = cue
 }
 
 // Gives the answer to the next attempt at a step. One that the script doesn't mention succeeds.

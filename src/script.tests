@@ -1,3 +1,4 @@
+import scan
 import ./parser
 
 fn script_of(text: Str) -> Script {
@@ -26,6 +27,14 @@ test "a step that isn't mentioned succeeds, and one that isn't reached is rememb
   expect script.answer("b") == Answer { reply: :ok }
   expect script.answer("a") == Answer { reply: :fail("") }
   expect script.unreached() == ["un-a"]
+}
+
+test "a line that's added is read as it would be in the script, or refused" {
+  answers = each("fail", "hang", "fail, ok", "fail times 3, ok")
+  var script = script_of("b: fail")
+  expect script.add("a", "{answers}  un-a: ok") fails scan.ParseError { .. }
+  script.add("a", answers)
+  expect script == script_of("b: fail  a: {answers}")
 }
 
 expect problem("") == "no problem"

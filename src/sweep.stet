@@ -194,12 +194,18 @@ fn run_trial(
 
 pub fn Fault.step(self, flow: Workflow) -> Str { flow.step(@node, @side).name }
 
-fn Fault.add_to(self, edit script: Script, flow: Workflow) {
+// The report prints these same words, which is why its lines can be pasted into a script.
+pub fn Fault.answers(self) -> Text {
   match @kind {
-    :fail => script.add(@step(flow), :fail(""))
-    :hang => script.add(@step(flow), :hang)
-    :recover(failures) => script.add(@step(flow), :ok, failures)
+    :fail => "fail"
+    :hang => "hang"
+    :recover(1) => "fail, ok"
+    :recover(failures) => "fail times {failures}, ok"
   }
+}
+
+fn Fault.add_to(self, edit script: Script, flow: Workflow) {
+  script.add(@step(flow), @answers()) catch _ { panic("a fault's answers are valid in a script") }
 }
 
 table rank(kind: Kind) -> Int {
