@@ -11,15 +11,16 @@ pub type Verdict =
   | not_fully_rolled_back
   | stuck
 
-// What a verdict comes to, worst first. Only a sweep's trial can have the first of these.
-pub table Outcome     | exit_code: u8 {
-  cannot_be_rehearsed | 3
-  stuck               | 3
-  needs_a_person      | 3
-  rolled_back_cleanly | 1
-  completed           | 0
+// What a verdict comes to. Only a sweep's trial can have the first of these.
+pub table Outcome     | severity: Int | exit_code: u8 {
+  cannot_be_rehearsed | 4             | 3
+  stuck               | 3             | 3
+  needs_a_person      | 2             | 3
+  rolled_back_cleanly | 1             | 1
+  completed           | 0             | 0
 }
 
+pub fn Outcome.is_worse_than(self, other: Outcome) -> Bool { @severity > other.severity }
 pub fn Outcome.is_clean(self) -> Bool { self is :rolled_back_cleanly | :completed }
 
 pub table outcome(verdict: Verdict) -> Outcome {

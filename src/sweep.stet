@@ -100,7 +100,7 @@ pub fn run(flow: Workflow, script: Script, first: Rehearsal, plan: Plan) -> Swee
   }
 
   var listed = sweeper.action_trials + sweeper.undo_trials.values()
-  listed.sort_by(trial => trial.place())
+  listed.sort_with((a, b) => a.is_listed_before(b))
   Sweep { outcome: sweeper.outcome, untried: untried(flow, plan, listed), listed }
 }
 
@@ -156,11 +156,11 @@ fn Sweeper.try_fault(edit self, kept: Fault?, fault: Fault) -> Rehearsal? {
 }
 
 fn Sweeper.add(edit self, trial: Trial) {
-  if Int(trial.outcome) < Int(@outcome) { @outcome = trial.outcome }
+  if trial.outcome.is_worse_than(@outcome) { @outcome = trial.outcome }
   if trial.fault.side == :forward { return @action_trials.push(trial) }
 
   edit worst = @undo_trials.get_or_insert(trial.fault, trial)
-  if trial.place() < worst.place() { worst = trial }
+  if trial.is_listed_before(worst) { worst = trial }
 }
 
 // A rehearsal uses up its script's answers, so each trial takes a copy.
@@ -214,15 +214,24 @@ table rank(kind: Kind) -> Int {
   :recover(_) => 2
 }
 
-type FaultPlace = (Size, Int, Int)
-
 // Steps go in the order written, and each one's faults by their rank.
-fn Fault.place(self) -> FaultPlace { (@node, Int(@side), rank(@kind)) }
+fn Fault.is_listed_before(self, other: Fault) -> Bool {
+  if @node != other.node { return @node < other.node }
+  if @side != other.side { return @side == :forward }
+  rank(@kind) < rank(other.kind)
+}
 
-// The report lists trials by this key, so the worst has the lowest.
-fn Trial.place(self) -> (Int, Int, Bool, FaultPlace, FaultPlace) {
-  has_two_faults = @kept is not none
-  (Int(@outcome), -@left, has_two_faults, (@kept else @fault).place(), @fault.place())
+// The worst trial comes first, and of those that are as bad, the one with the fewest faults.
+fn Trial.is_listed_before(self, other: Trial) -> Bool {
+  if @outcome != other.outcome { return @outcome.is_worse_than(other.outcome) }
+  if @left != other.left { return @left > other.left }
+
+  match (@kept, other.kept) {
+    (none, some(_)) => true
+    (some(_), none) => false
+    (some(kept), some(other_kept)) if kept != other_kept => kept.is_listed_before(other_kept)
+    else => @fault.is_listed_before(other.fault)
+  }
 }
 
 // Each step that got a fault has a listed trial in which that's the last fault.
