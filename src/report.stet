@@ -41,8 +41,8 @@ pub data Widths { time: Size = 0, name: Size = 0 }
 
 // A report can be far larger than the rehearsal, since a long name widens every line. So it's
 // printed a piece at a time, and a timeline's line is only worded when its turn comes. So is a
-// trial's, which is boxed to keep a long timeline's pieces small.
-pub type Piece = words(Text) | line(entry: Size, Widths) | trial(Box<Trial>)
+// trial's.
+pub type Piece = words(Text) | line(read Entry, Widths) | trial(read Trial)
 
 pub fn pieces(flow: Workflow, rehearsal: Rehearsal) -> List<Piece> {
   record = rehearsal.ledger
@@ -61,7 +61,7 @@ pub fn sweep_pieces(flow: Workflow, first: Rehearsal, swept: Sweep) -> List<Piec
   var report: List<Piece> = [:words("Without faults: {result_words(flow, first)}.\n\n")]
   for trials in swept.listed.chunks_by(trial => trial.outcome) {
     report.push(:words("{heading(trials[0].outcome)}\n"))
-    for trial in trials { report.push(:trial(Box.of(trial))) }
+    for trial in trials { report.push(:trial(trial)) }
     report.push(:words("\n"))
   }
 
@@ -74,11 +74,11 @@ pub fn sweep_pieces(flow: Workflow, first: Rehearsal, swept: Sweep) -> List<Piec
   report
 }
 
-pub fn Piece.text(self, flow: Workflow, record: Ledger) -> Text {
+pub fn Piece.text(self, flow: Workflow) -> Text {
   match self {
     :words(words) => words
-    :line(at, widths) => timeline_line(flow, record.entries[at], widths)
-    :trial(trial) => trial_line(flow, trial.value)
+    :line(entry, widths) => timeline_line(flow, entry, widths)
+    :trial(trial) => trial_line(flow, trial)
   }
 }
 
@@ -136,6 +136,8 @@ fn add_timeline(
   record: Ledger,
   is_wanted: fn(Event) -> Bool,
 ) {
+  from record
+
   var shown = List<Size>(), widths = Widths {}
   for at, entry in record.entries {
     if not is_wanted(entry.event) { continue }
@@ -146,7 +148,7 @@ fn add_timeline(
 
   if shown.is_empty() { return report.push(:words(section(title, ""))) }
   report.push(:words("{title}\n"))
-  for at in shown { report.push(:line(at, widths)) }
+  for at in shown { report.push(:line(record.entries[at], widths)) }
   report.push(:words("\n"))
 }
 

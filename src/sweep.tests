@@ -46,7 +46,7 @@ fn Subject.rehearsed_with(self, line: Str) -> Told {
   flow = parser.parse(@workflow)
   answers = script.parse(@script + line, flow)
   rehearsal = engine.rehearse(flow, answers) catch _ { return Told { heading: 0 } }
-  printed = report.pieces(flow, rehearsal).map(piece => piece.text(flow, rehearsal.ledger)).join("")
+  printed = report.pieces(flow, rehearsal).map(piece => piece.text(flow)).join("")
   result = printed.cut_text("Result: ").1 else panic("a report ends with its result")
   Told {
     heading: match result {
@@ -163,7 +163,7 @@ fn Subject.swept(self, plan: Plan) -> (Text, u8) {
   first = engine.rehearse(flow, answers)
   swept = run(flow, answers, first, plan)
   pieces = report.sweep_pieces(flow, first, swept)
-  (pieces.map(piece => piece.text(flow, first.ledger)).join(""), swept.outcome.exit_code)
+  (pieces.map(piece => piece.text(flow)).join(""), swept.outcome.exit_code)
 }
 
 // Adds each listed line to the script, comment and all, and rehearses it alone.
