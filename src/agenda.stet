@@ -1,4 +1,5 @@
-// The pretend clock, and the alarms that are set on it.
+// The alarms that are set on the pretend clock, and the time that it has reached.
+import ./clock { Time }
 import ./spans { Millis }
 
 // Alarms for the same moment ring by their turn, and then in the order of their nodes. So an answer
@@ -12,14 +13,6 @@ pub table Alarm | turn: Int {
   cutoff        | 3  // a group's grace is up
   wake          | 4  // a step or a group may begin an attempt
 }
-
-pub data ClockOverflow {}
-
-// An alarm may be set for after the clock's end, since it may be canceled, or ring to no effect.
-pub type Time = i128
-
-// All delays that don't fit on the clock end after it does, so this one can stand for them.
-pub const overlong: Time = Time(Int.max_value()) + 1
 
 data Booking { at: Time, alarm: Alarm, node: Size }
 
@@ -39,7 +32,7 @@ fn bookings(due: Map<(Size, Alarm), Time>) -> Heap<Booking> {
 pub fn Agenda.new() -> Agenda { Agenda { now: 0, due: Map(), queue: Heap() } }
 
 // Returns the time for something that's happening now, which has to be on the clock.
-pub fn Agenda.read_clock(self) -> Millis { Millis.of(@now) else fail ClockOverflow {} }
+pub fn Agenda.read_clock(self) -> Millis { clock.reading(@now) }
 
 // Sets an alarm, or moves it if it's already set.
 pub fn Agenda.set(edit self, node: Size, alarm: Alarm, delay: Time) {
@@ -83,7 +76,7 @@ test "alarms ring by time, turn and node, unless they've been moved or canceled"
   expect agenda.ring_next() is none and agenda.read_clock() == 5
   agenda.set(0, :wake, Int.max_value())
   expect agenda.read_clock() == 5 and agenda.ring_next() is not none
-  expect agenda.read_clock() fails ClockOverflow {}
+  expect agenda.read_clock() fails clock.Overflow {}
 }
 
 test "calling off and passing share a turn, so they ring in the order of their nodes" {

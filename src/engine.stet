@@ -1,6 +1,7 @@
 // Runs a workflow against a script. This decides when to try each step, and the ledger decides
 // whether it may be tried.
 import ./agenda { Agenda }
+import ./clock
 import ./ledger { Entry, Event, Ledger, Move, Side }
 import ./rehearsal { Ending, Rehearsal }
 import ./script { Script }
@@ -427,12 +428,11 @@ fn Engine.retry_or_give_up(edit self, node: Size) {
   if not @may_retry(node) { return @give_up(node) }
 
   wait = @retry(node).wait_after(@progress[node].attempts)
-  if wait != 0 {
-    length: Text = if wait is some(span) { spans.text(span) } else { "over 292 million years" }
-    @remark(node, "waiting {length} to retry{@of_undo(node)}")
+  if wait > 0 {
+    @remark(node, "waiting {clock.delay_text(wait)} to retry{@of_undo(node)}")
   }
 
-  @agenda.set(node, :wake, if wait is some(span) { span } else { agenda.overlong })
+  @agenda.set(node, :wake, wait)
 }
 
 fn Engine.of_undo(self, node: Size) -> Str {

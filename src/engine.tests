@@ -1,4 +1,4 @@
-import ./agenda { ClockOverflow }
+import ./clock
 import ./parser
 import ./spans
 
@@ -117,20 +117,20 @@ test "a step that will be retried doesn't stop other branches, but they can stop
 }
 
 test "waits that outgrow the clock are an error" {
-  expect starts("do a retry 99 wait 1s backoff 2 undo A", "a: fail") fails ClockOverflow {}
+  expect starts("do a retry 99 wait 1s backoff 2 undo A", "a: fail") fails clock.Overflow {}
 }
 
 test "a limit beyond the clock's end is an error only if it's reached" {
   body = `do a undo A  scope s limit 9223372036854775807ms { do b undo B }`
   expect starts(body, "") == "0s a, 1s b: completed"
-  expect starts(body, "b: hang") fails ClockOverflow {}
+  expect starts(body, "b: hang") fails clock.Overflow {}
 }
 
 test "a grace that ends beyond the clock's end is an error only if there's a step to cut off" {
   body = `scope o optional { do a undo A  do b undo B }`
   settings = "limit 1m grace 9223372036854775807ms"
   expect starts(body, "b: fail  A: hang", settings) == "0s a, 1s b, 2s A: stuck"
-  expect starts(body, "b: hang", settings) fails ClockOverflow {}
+  expect starts(body, "b: hang", settings) fails clock.Overflow {}
 }
 
 test "a large retry isn't an error in itself" {

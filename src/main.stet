@@ -3,7 +3,7 @@ import cli
 import io
 import scan
 import system
-import ./agenda
+import ./clock
 import ./engine
 import ./findings { Outcome, Verdict }
 import ./parser
@@ -66,7 +66,7 @@ fn load_inputs(options: Options) -> (Workflow, Script) {
 fn rehearse_or_refuse(flow: Workflow, take answers: Script) -> Rehearsal {
   engine.rehearse(flow, answers) catch e {
     message: Text = match e {
-      agenda.ClockOverflow(_) => "the rehearsal would outlast the clock's 292 million years"
+      clock.Overflow(_) => "the rehearsal would outlast the clock's {clock.lifetime}"
       engine.TooLong(line) => "the rehearsal is too long: `{line.name}` would take its timeline "
         + "past {engine.max_timeline_lines.with_commas()} lines"
     }

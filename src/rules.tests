@@ -1,5 +1,5 @@
 // Checks the rules in NOTES.md against the reports that random workflows print.
-import ./agenda { ClockOverflow }
+import ./clock
 import ./engine { TooLong }
 import ./samples { Call, Line, Sample, Style }
 import ./spans
@@ -404,7 +404,7 @@ test "a rehearsal may end at the clock's last moment, and is refused if it ends 
     length = lines[lines.size - 1].at
     expect begun_after(sample, Int.max_value() - length) == (lines, ending)
     if length > 0 {
-      expect begun_after(sample, Int.max_value() - length + 1) fails ClockOverflow {}
+      expect begun_after(sample, Int.max_value() - length + 1) fails clock.Overflow {}
     }
   }
 }
@@ -422,7 +422,7 @@ test "a wait that doesn't fit on the clock is like any long one, unless it runs 
     sample = Sample(seed, :troubled)
     printed = report_with_backoff(sample, 1_000_000)
     if samples.timeline(printed).any(line => line.at >= long) {
-      expect report_with_backoff(sample, Int.max_value()) fails ClockOverflow {}
+      expect report_with_backoff(sample, Int.max_value()) fails clock.Overflow {}
       refused += 1
     } else {
       expected = printed

@@ -1,6 +1,7 @@
 // A workflow, as a tree of groups and actions.
 part proofs/workflow
 
+import ./clock { Time }
 import ./ledger { Event, Role, Side }
 import ./spans { Millis }
 
@@ -8,12 +9,13 @@ import ./spans { Millis }
 pub data Retry { count: Int = 0, wait: Millis = 0, backoff: Int = 1 }
   where count >= 0 and backoff >= 1
 
-// Returns the wait after this many attempts, or none if it's too long for the clock.
-pub fn Retry.wait_after(self, attempts: Int) -> Millis? {
+// Returns the wait after this many attempts.
+pub fn Retry.wait_after(self, attempts: Int) -> Time {
   require attempts >= 1
 
   if @wait == 0 { return 0 }
-  Millis.of(try @wait.checked_mul(try @backoff.checked_pow(attempts - 1)))
+  growth = @backoff.checked_pow(attempts - 1) else return clock.overlong
+  Time(@wait.checked_mul(growth) else return clock.overlong)
 }
 
 // Something that the workflow asks the outside world to do, and that the script answers.
