@@ -5,7 +5,7 @@ import ./spans { Millis }
 // Alarms for the same moment ring by their turn, and then in the order of their nodes. So an answer
 // at the very moment of a limit counts, as does a rollback with no undo step left, and no step
 // starts at the moment when it should be stopped.
-pub table Alarm | turn: Int {
+pub table Alarm | turn: u8 {
   answer        | 0  // an attempt at a step ends
   call_off      | 1  // a failed optional group drops what it was about to start
   pass          | 1  // a rollback comes to a node, or comes back to a group
@@ -14,19 +14,22 @@ pub table Alarm | turn: Int {
   wake          | 4  // a step or a group may begin an attempt
 }
 
-data Booking { at: Time, alarm: Alarm, node: Size }
+// It keeps its alarm's turn, since looking that up in each comparison slows a wide parallel group.
+data Booking { at: Time, turn: u8, node: Size, alarm: Alarm }
+
+fn Booking.new(at: Time, node: Size, alarm: Alarm) -> Booking {
+  Booking { at, turn: alarm.turn, node, alarm }
+}
 
 // A node has at most one alarm of each kind, whose time is in `due`. The queue may also hold
 // bookings that have since been moved or canceled.
 pub type Agenda { now: Time, due: Map<(Size, Alarm), Time>, queue: Heap<Booking> }
 
-fn rings_before(a: Booking, b: Booking) -> Bool {
-  (a.at, a.alarm.turn, a.node) < (b.at, b.alarm.turn, b.node)
-}
+fn rings_before(a: Booking, b: Booking) -> Bool { (a.at, a.turn, a.node) < (b.at, b.turn, b.node) }
 
 // Returns a queue with just the alarms that are set.
 fn bookings(due: Map<(Size, Alarm), Time>) -> Heap<Booking> {
-  Heap.of(due.map((key, at) => Booking { at, alarm: key.1, node: key.0 }), rings_before)
+  Heap.of(due.map((key, at) => Booking(at, key.0, key.1)), rings_before)
 }
 
 pub fn Agenda.new() -> Agenda { Agenda { now: 0, due: Map(), queue: Heap() } }
@@ -41,7 +44,7 @@ pub fn Agenda.set(edit self, node: Size, alarm: Alarm, delay: Time) {
 
   at = @now + delay
   @due[(node, alarm)] = at
-  @queue.push(Booking { at, alarm, node }, rings_before)
+  @queue.push(Booking(at, node, alarm), rings_before)
   if @queue.size > 2 * @due.size { @queue = bookings(@due) }
 }
 
