@@ -6,6 +6,7 @@ import system
 import ./clock
 import ./engine
 import ./findings { Outcome, Verdict }
+import ./ledger { Ledger }
 import ./parser
 import ./rehearsal { Rehearsal }
 import ./report
@@ -75,23 +76,39 @@ fn rehearse_or_refuse(flow: Workflow, take answers: Script) -> Rehearsal {
   }
 }
 
-spec fn wording(pieces: [report.Piece], flow: Workflow) -> [u8] {
+spec fn wording(pieces: [report.Piece], flow: Workflow, record: Ledger) -> [u8] {
+  pieces.flat_map(piece => piece.text(flow, record).bytes)
+}
+
+spec fn sweep_wording(pieces: [report.SweepPiece], flow: Workflow) -> [u8] {
   pieces.flat_map(piece => piece.text(flow).bytes)
 }
 
-fn print(pieces: [report.Piece], flow: Workflow) {
-  claim if succeeds { io.printed() == wording(pieces, flow) }
+fn print(pieces: [report.Piece], flow: Workflow, record: Ledger) {
+  claim if succeeds { io.printed() == wording(pieces, flow, record) }
+
+  io.with_stdout(add => for piece in pieces { add(piece.text(flow, record)) }) catch e {
+    fail incomplete_report(e)
+  }
+}
+
+fn print_sweep(pieces: [report.SweepPiece], flow: Workflow) {
+  claim if succeeds { io.printed() == sweep_wording(pieces, flow) }
 
   io.with_stdout(add => for piece in pieces { add(piece.text(flow)) }) catch e {
-    fail Trouble { message: "the report is incomplete: {e.unquoted()}" }
+    fail incomplete_report(e)
   }
+}
+
+fn incomplete_report(cause: io.Error) -> Trouble {
+  Trouble { message: "the report is incomplete: {cause.unquoted()}" }
 }
 
 fn run(options: Options) -> Verdict {
   // What's printed is the whole report on the rehearsal that's judged, and nothing else.
   claim if succeeds {
     any engine.rehearse(flow, _, _) returned rehearsal {
-      io.printed() == wording(report.pieces(flow, rehearsal), flow)
+      io.printed() == wording(report.pieces(flow, rehearsal), flow, rehearsal.ledger)
         and result == findings.verdict(rehearsal)
     }
   }
@@ -101,7 +118,7 @@ fn run(options: Options) -> Verdict {
 
   (flow, answers) = load_inputs(options)
   rehearsal = rehearse_or_refuse(flow, answers)
-  print(report.pieces(flow, rehearsal), flow)
+  print(report.pieces(flow, rehearsal), flow, rehearsal.ledger)
   findings.verdict(rehearsal)
 }
 
@@ -109,7 +126,7 @@ fn run_sweep(options: Options, choice: sweep.Choice) -> Outcome {
   // What's printed is the whole report on the sweep that's judged, and nothing else.
   claim if succeeds {
     any sweep.run(flow, _, first, _) returned swept {
-      io.printed() == wording(report.sweep_pieces(flow, first, swept), flow)
+      io.printed() == sweep_wording(report.sweep_pieces(flow, first, swept), flow)
         and result == swept.outcome
     }
   }
@@ -117,7 +134,7 @@ fn run_sweep(options: Options, choice: sweep.Choice) -> Outcome {
   (flow, answers) = load_inputs(options)
   first = rehearse_or_refuse(flow, answers)
   swept = sweep.run(flow, answers, first, sweep.Plan { choice, tries_undos: options.undos })
-  print(report.sweep_pieces(flow, first, swept), flow)
+  print_sweep(report.sweep_pieces(flow, first, swept), flow)
   swept.outcome
 }
 

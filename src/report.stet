@@ -40,9 +40,11 @@ table verb(side: Side, move: Move) -> Str {
 pub data Widths { time: Size = 0, name: Size = 0 }
 
 // A report can be far larger than the rehearsal, since a long name widens every line. So it's
-// printed a piece at a time, and a timeline's line is only worded when its turn comes. So is a
-// trial's.
-pub type Piece = words(Text) | line(read Entry, Widths) | trial(read Trial)
+// printed a piece at a time, and a timeline's line is only worded when its turn comes.
+pub type Piece = words(Text) | line(entry: Size, Widths)
+
+// A sweep's report is printed in the same way, since it may repeat a long name for each trial.
+pub type SweepPiece = words(Text) | trial(read Trial)
 
 pub fn pieces(flow: Workflow, rehearsal: Rehearsal) -> List<Piece> {
   record = rehearsal.ledger
@@ -57,8 +59,8 @@ pub fn pieces(flow: Workflow, rehearsal: Rehearsal) -> List<Piece> {
 }
 
 // `first` is the rehearsal of the script as it is.
-pub fn sweep_pieces(flow: Workflow, first: Rehearsal, swept: Sweep) -> List<Piece> {
-  var report: List<Piece> = [:words("Without faults: {result_words(flow, first)}.\n\n")]
+pub fn sweep_pieces(flow: Workflow, first: Rehearsal, swept: Sweep) -> List<SweepPiece> {
+  var report: List<SweepPiece> = [:words("Without faults: {result_words(flow, first)}.\n\n")]
   for trials in swept.listed.chunks_by(trial => trial.outcome) {
     report.push(:words("{heading(trials[0].outcome)}\n"))
     for trial in trials { report.push(:trial(trial)) }
@@ -74,10 +76,16 @@ pub fn sweep_pieces(flow: Workflow, first: Rehearsal, swept: Sweep) -> List<Piec
   report
 }
 
-pub fn Piece.text(self, flow: Workflow) -> Text {
+pub fn Piece.text(self, flow: Workflow, record: Ledger) -> Text {
   match self {
     :words(words) => words
-    :line(entry, widths) => timeline_line(flow, entry, widths)
+    :line(at, widths) => timeline_line(flow, record.entries[at], widths)
+  }
+}
+
+pub fn SweepPiece.text(self, flow: Workflow) -> Text {
+  match self {
+    :words(words) => words
     :trial(trial) => trial_line(flow, trial)
   }
 }
@@ -136,8 +144,6 @@ fn add_timeline(
   record: Ledger,
   is_wanted: fn(Event) -> Bool,
 ) {
-  from record
-
   var shown = List<Size>(), widths = Widths {}
   for at, entry in record.entries {
     if not is_wanted(entry.event) { continue }
@@ -148,7 +154,7 @@ fn add_timeline(
 
   if shown.is_empty() { return report.push(:words(section(title, ""))) }
   report.push(:words("{title}\n"))
-  for at in shown { report.push(:line(record.entries[at], widths)) }
+  for at in shown { report.push(:line(at, widths)) }
   report.push(:words("\n"))
 }
 

@@ -211,7 +211,7 @@ pub fn Sample.report(self, max_lines: Size = engine.max_timeline_lines) -> Text 
   flow = parser.parse(@workflow)
   answers = @script.map(((step, answers)) => "{step}: {answers}").join("\n")
   rehearsal = engine.rehearse(flow, script.parse(answers, flow), max_lines)
-  report.pieces(flow, rehearsal).map(piece => piece.text(flow)).join("")
+  report.pieces(flow, rehearsal).map(piece => piece.text(flow, rehearsal.ledger)).join("")
 }
 
 // Returns the lines under one of a report's titles, with one space between words.

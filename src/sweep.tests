@@ -46,7 +46,7 @@ fn Subject.rehearsed_with(self, line: Str) -> Told {
   flow = parser.parse(@workflow)
   answers = script.parse(@script + line, flow)
   rehearsal = engine.rehearse(flow, answers) catch _ { return Told { heading: 0 } }
-  printed = report.pieces(flow, rehearsal).map(piece => piece.text(flow)).join("")
+  printed = report.pieces(flow, rehearsal).map(piece => piece.text(flow, rehearsal.ledger)).join("")
   result = printed.cut_text("Result: ").1 else panic("a report ends with its result")
   Told {
     heading: match result {
