@@ -1,8 +1,9 @@
 // A plain, recursive version of the language, written from README.md and NOTES.md. It says exactly
 // what should happen when, which the rules alone don't. It has no queue, and runs each branch of a
 // parallel group to its end before it looks at the next.
-import ./samples { Call, Part, Retries, Sample, Style }
+import ./samples { Call, Part, Retries, Sample }
 import ./spans
+import ./styles { Style }
 
 // Within one millisecond, what's due goes in this order, and then in the order written.
 type Turn = answer | pass | limit | cutoff | start
@@ -292,7 +293,7 @@ test "timelines match the model when optional groups often fail for good while t
 
 test "timelines match the model when steps tolerate some of their failures" {
   set_time_limit(120s)
-  for seed in 0..2000 { compare(seed, Style.all[seed % 4], is_lenient: true) }
+  for seed in 0..2000 { compare(seed, styles.any_but_racing(seed), is_lenient: true) }
 }
 
 test "a timeline matches the model for any seed" (seed: Int) {

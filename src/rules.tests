@@ -1,8 +1,9 @@
 // Checks the rules in NOTES.md against the reports that random workflows print.
 import ./clock
 import ./engine { TooLong }
-import ./samples { Call, Line, Sample, Style }
+import ./samples { Call, Line, Sample }
 import ./spans
+import ./styles { Style }
 
 type State = untried | running | succeeded | failed | tolerated | timed_out
 
@@ -336,7 +337,7 @@ test "the rules hold when steps tolerate failures, however the workflow then end
   set_time_limit(120s)
   var results = Set<Text>()
   for seed in 0..2000 {
-    printed = audit(seed, Style.all[seed % 4], is_lenient: true)
+    printed = audit(seed, styles.any_but_racing(seed), is_lenient: true)
     if printed.contains("but tolerated") {
       results.add(printed.lines().last() else panic("a report isn't empty"))
     }
@@ -399,7 +400,7 @@ fn begun_after(sample: Sample, delay: Int) -> (List<Line>, Text) {
 test "a rehearsal may end at the clock's last moment, and is refused if it ends any later" {
   set_time_limit(120s)
   for seed in 0..2000 {
-    sample = Sample(seed, Style.all[seed % 5])
+    sample = Sample(seed, Style.all[seed % Style.all.size])
     (lines, ending) = begun_after(sample, 0)
     length = lines[lines.size - 1].at
     expect begun_after(sample, Int.max_value() - length) == (lines, ending)

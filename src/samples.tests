@@ -6,8 +6,8 @@ import ./parser
 import ./report
 import ./script
 import ./spans
+import ./styles { Odds, Style, TimeoutOdds, minute }
 
-const minute = 60_000
 const reasons: List<Text> = ["busy", "dup", "Dup", "dup key", "no answer in 2m"]
 
 pub data Retries { count: Int, wait: Int, backoff: Int }
@@ -37,7 +37,7 @@ pub data Part {
 
 // The script has a step's name and its answers on each line.
 pub data Sample {
-  style: Style,
+  odds: Odds,
   is_lenient: Bool,  // Most failures give a reason, and most actions tolerate some.
   parts: List<Part> = [],
   workflow: Text = "",
@@ -47,16 +47,8 @@ pub data Sample {
 // A line of the printed timeline.
 pub data Line { at: Int, name: Text, what: Text }
 
-// A `plain` sample has no parallel groups, and none of its limits falls at the same moment as
-// anything else. A `tangled` one has both. In a `troubled` one, more steps fail, and those in
-// optional groups often time out, so that such groups are often stopped and resumed. In a `crowded`
-// one, every answer takes a minute, and optional groups often meet an early limit around them.
-// In a `racing` one, the workflow has retries, and optional groups with short limits often fail
-// just before or after a branch beside them.
-pub type Style = plain | tangled | troubled | crowded | racing
-
 pub fn Sample.new(seed: Int, style: Style, is_lenient: Bool = false) -> Sample {
-  var sample = Sample { style, is_lenient }, rng = random.new(seed)
+  var sample = Sample { odds: style.odds(), is_lenient }, rng = random.new(seed)
   sample.add_group(edit rng, [])
   rng.shuffle(edit sample.script)
   sample
@@ -81,22 +73,19 @@ pub fn Sample.falls_with(self, action: Size) -> Size {
 
 fn Sample.add_group(edit self, edit rng: Rng, above: [Size]) {
   id = @parts.size
-  is_wide = @style is :troubled | :racing
+  odds = @odds.of_group(above.size)
   var part = Part {
     path: above + [id],
-    is_parallel: id > 0 and @style != :plain and rng.chance(if is_wide { 0.8 } else { 0.5 }),
+    is_parallel: id > 0 and odds.parallel > 0.0 and rng.chance(odds.parallel),
+    is_optional: id > 0 and rng.chance(odds.optional),
   }
 
-  is_crowded = @style == :crowded
-  is_racer = @style == :racing and above.size > 1
-  is_persistent = @style == :troubled or (@style == :racing and id == 0)
-  part.is_optional = id > 0 and rng.chance(if is_crowded or is_racer { 0.6 } else { 0.3 })
   @workflow.add(if id == 0 { "workflow" } else if part.is_parallel { "parallel" } else { "scope" })
   @workflow.add(" n{id}{if part.is_optional { " optional" } else { "" }}")
-  part.retries = @add_retries(edit rng, if is_persistent { 0.1 } else { 0.6 })
-  if rng.chance(if is_crowded and id == 0 { 1.0 } else { 0.25 }) {
-    minutes = if is_crowded or is_racer { 1 + rng.below(2) } else { rng.below(20) }
-    limit = minutes * minute + if @style == :plain { 1 + rng.below(minute - 1) } else { 0 }
+  part.retries = @add_retries(edit rng, odds.no_retries)
+  if rng.chance(odds.limit) {
+    var limit = odds.limit_length.draw(edit rng)
+    if not @odds.can_limits_tie { limit += 1 + rng.below(minute - 1) }
     part.limit = limit
     part.grace = rng.below(4) * minute
     @workflow.add(" limit {limit}ms grace {part.grace}ms")
@@ -107,7 +96,7 @@ fn Sample.add_group(edit self, edit rng: Rng, above: [Size]) {
   for _ in 0..=rng.below(4) {
     child = @parts.size
     @parts[id].children.push(child)
-    if above.size < 3 and rng.chance(if @style == :racing { 0.6 } else { 0.4 }) {
+    if above.size < 3 and rng.chance(@odds.nesting) {
       @add_group(edit rng, part.path)
     } else {
       @add_action(edit rng, part.path)
@@ -119,9 +108,10 @@ fn Sample.add_group(edit self, edit rng: Rng, above: [Size]) {
 
 fn Sample.add_action(edit self, edit rng: Rng, above: [Size]) {
   id = @parts.size
-  is_hasty = @style == :troubled and above.any(group => @parts[group].is_optional)
+  is_optional = above.any(group => @parts[group].is_optional)
+  timeouts = if is_optional { @odds.optional_timeout } else { @odds.timeout }
   @workflow.add("do ")
-  var part = Part { path: above + [id], forward: @add_call(edit rng, "n{id}", is_hasty) }
+  var part = Part { path: above + [id], forward: @add_call(edit rng, "n{id}", timeouts) }
   @workflow.add(" undo ")
   match rng.below(20) {
     0 => {
@@ -129,21 +119,20 @@ fn Sample.add_action(edit self, edit rng: Rng, above: [Size]) {
       @workflow.add("manually")
     }
     1..=3 => @workflow.add("nothing")
-    else => part.undo = @add_call(edit rng, "u{id}", is_hasty: false)
+    else => part.undo = @add_call(edit rng, "u{id}", @odds.timeout)
   }
 
   @workflow.add("\n")
   @parts.push(part)
 }
 
-fn Sample.add_call(edit self, edit rng: Rng, name: Str, is_hasty: Bool) -> Call {
+fn Sample.add_call(edit self, edit rng: Rng, name: Str, timeouts: TimeoutOdds) -> Call {
   @workflow.add(name)
-  (chance, least) = if is_hasty { (0.6, 0) } else { (0.2, 2) }
-  timeout: Int? = if rng.chance(chance) { (least + rng.below(3)) * minute } else { none }
+  timeout: Int? = if rng.chance(timeouts.chance) { timeouts.length.draw(edit rng) } else { none }
   if timeout is some(span) { @workflow.add(" timeout {span}ms") }
 
   tolerated: List<Text> = if name.starts_with("n") { @add_tolerated(edit rng) } else { [] }
-  takes = @draw_delay(edit rng)
+  takes = @odds.delay.draw(edit rng)
   @workflow.add(" takes {takes}ms")
   cues: List<Cue> = if rng.chance(0.1) {
     [Cue { word: "ok", after: takes }]
@@ -161,10 +150,6 @@ fn Sample.add_tolerated(edit self, edit rng: Rng) -> List<Text> {
   tolerated
 }
 
-fn Sample.draw_delay(self, edit rng: Rng) -> Int {
-  if @style == :crowded { minute } else { rng.below(4) * minute }
-}
-
 // Gives the step a line in the script, and returns its answers one by one.
 fn Sample.add_cues(edit self, edit rng: Rng, name: Str, takes: Int) -> List<Cue> {
   var cues = List<Cue>(), written = List<Text>()
@@ -172,14 +157,13 @@ fn Sample.add_cues(edit self, edit rng: Rng, name: Str, takes: Int) -> List<Cue>
   for at in 0..=last {
     word: Text = match rng.below(50) {
       0 => "hang"
-      1..=11 => "fail"
-      12..=24 if @style is :troubled | :crowded | :racing => "fail"
+      drawn if drawn <= @odds.failures_in_50 => "fail"
       else => "ok"
     }
 
     has_reason = @is_lenient and word == "fail" and rng.chance(0.9)
     reason: Text? = if has_reason { reasons[rng.below(reasons.size)] } else { none }
-    cue = Cue { word, after: @draw_delay(edit rng), reason }
+    cue = Cue { word, after: @odds.delay.draw(edit rng), reason }
     times = if rng.chance(0.2) { 2 } else { 1 }
     cues.grow_by(times, cue)
 

@@ -3,7 +3,8 @@
 import random
 import ./parser
 import ./report
-import ./samples { Sample, Style }
+import ./samples { Sample }
+import ./styles { Style }
 
 const headings: List<Text> = [
   "Can't be rehearsed",
@@ -185,7 +186,7 @@ test "a sweep prints what the model does, and each of its lines ends that way by
   var codes = Set<u8>(), unseen = headings + ["Not tried"]
   var unlisted: List<Text> = [": fail, ok\n", ": fail times 2, ok\n", ", ok  # leaves", ", ok  u"]
   for seed in 0..2500 {
-    subject = Subject(seed, Style.all[seed % 4], is_lenient: seed >= 2000)
+    subject = Subject(seed, styles.any_but_racing(seed), is_lenient: seed >= 2000)
     plan = Plan { choice: Choice.all[seed % 3], tries_undos: seed % 5 < 3 }
 
     // The command refuses such a script before it gets to the sweep.
