@@ -10,7 +10,7 @@ fn commented(lines: [Str], line_break: Str) -> Text {
 test "comments and the kind of line ending change nothing" (seed: Int) {
   line_break = each("\n", "\r\n", "\r", "\u{c}")
   sample = Sample(seed, :tangled)
-  answers = sample.script.map(((step, replies)) => "{step}: {replies}").join("\n")
+  answers = samples.script_text(sample.script)
   flow = parser.parse(sample.workflow)
   expect script.parse(commented(answers.lines(), line_break), flow) == script.parse(answers, flow)
   expect parser.parse(commented(sample.workflow.lines(), line_break)) == flow

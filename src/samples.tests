@@ -190,12 +190,20 @@ fn Sample.add_retries(edit self, edit rng: Rng, chance_of_none: F64) -> Retries 
   retries
 }
 
-// Returns what the program prints for this sample.
-pub fn Sample.report(self, max_lines: Size = engine.max_timeline_lines) -> Text {
-  flow = parser.parse(@workflow)
-  answers = @script.map(((step, answers)) => "{step}: {answers}").join("\n")
+// Writes out a script, given each line's step and answers.
+pub fn script_text(lines: [(Text, Text)], separator: Str = "\n") -> Text {
+  lines.map(((step, answers)) => "{step}: {answers}").join(separator)
+}
+
+// Returns what the program prints for a workflow and a script.
+pub fn report_on(workflow: Str, answers: Str, max_lines: Size = engine.max_timeline_lines) -> Text {
+  flow = parser.parse(workflow)
   rehearsal = engine.rehearse(flow, script.parse(answers, flow), max_lines)
   report.pieces(flow, rehearsal).map(piece => piece.text(flow, rehearsal.ledger)).join("")
+}
+
+pub fn Sample.report(self, max_lines: Size = engine.max_timeline_lines) -> Text {
+  report_on(@workflow, script_text(@script), max_lines)
 }
 
 // Returns the lines under one of a report's titles, with one space between words.

@@ -1,6 +1,7 @@
 // Compares sweeps of random workflows with a plain model, which writes out each trial's script and
 // reads the usual report on it.
 import random
+import scan
 import ./parser
 import ./report
 import ./samples { Sample }
@@ -37,17 +38,19 @@ fn Subject.new(seed: Int, style: Style, is_lenient: Bool) -> Subject {
   backoff = if rng.chance(0.3) { Int.max_value() } else { 2 }
   Subject {
     workflow: sample.workflow.replace("backoff 2", "backoff {backoff}"),
-    script: lines.map(((step, answers)) => "{step}: {answers}\n").join(""),
+    script: samples.script_text(lines),
     steps,
     named: lines.map(line => line.0),
   }
 }
 
 fn Subject.rehearsed_with(self, line: Str) -> Told {
-  flow = parser.parse(@workflow)
-  answers = script.parse(@script + line, flow)
-  rehearsal = engine.rehearse(flow, answers) catch _ { return Told { heading: 0 } }
-  printed = report.pieces(flow, rehearsal).map(piece => piece.text(flow, rehearsal.ledger)).join("")
+  printed = samples.report_on(@workflow, "{@script}\n{line}") catch e {
+    // Only the engine may refuse it. A line that can't be read is a bug in the sweep.
+    if e is scan.ParseError(_) { panic("a trial's line is valid in a script") }
+    return Told { heading: 0 }
+  }
+
   result = printed.cut_text("Result: ").1 else panic("a report ends with its result")
   Told {
     heading: match result {
@@ -62,9 +65,7 @@ fn Subject.rehearsed_with(self, line: Str) -> Told {
   }
 }
 
-fn written(faults: [(Text, Text)]) -> Text {
-  faults.map(((step, answer)) => "{step}: {answer}").join("  ")
-}
+fn written(faults: [(Text, Text)]) -> Text { samples.script_text(faults, separator: "  ") }
 
 fn Told.comment(self) -> Text {
   if @left.is_empty() { "" } else { "  # leaves {@left.size}, first {@left[0]}" }
