@@ -229,54 +229,106 @@ fn Audit.outermost_dropped(self) -> List<Text> {
     .map(id => "n{id}")
 }
 
-// Checks the report for one sample, and returns it.
-fn audit(seed: Int, style: Style, is_lenient: Bool = false) -> Text {
-  sample = Sample(seed, style, is_lenient)
-  printed = sample.report()
+fn Audit.new(take sample: Sample) -> Audit {
   unseen = List.filled(sample.parts.size, Seen {})
   retries_left = sample.parts.map(part => part.retry_count())
-  var checks = Audit { sample, forward: unseen, undo: unseen, retries_left }
-  lines = samples.timeline(printed)
+  Audit { sample, forward: unseen, undo: unseen, retries_left }
+}
+
+fn Audit.follow_timeline(edit self, lines: [Line]) {
   expect lines.map(line => line.at).is_sorted()
-  for line in lines { checks.take_in(line) }
+  for line in lines { @take_in(line) }
+}
 
-  is_stuck = (checks.forward + checks.undo).any(seen => seen.state == :running)
-  left =
-    checks.actions().filter(id => checks.is_in_effect(id) and (is_stuck or checks.is_dropped(id)))
+// What the report has to say, once the whole timeline has been followed
+
+fn Audit.is_stuck(self) -> Bool { (@forward + @undo).any(seen => seen.state == :running) }
+fn Audit.has_failed(self) -> Bool { @rolled_back.has(0) }
+fn Audit.has_completed(self) -> Bool { not @is_stuck() and not @has_failed() }
+
+// Returns the actions that are left behind, in the order written.
+fn Audit.left(self) -> List<Size> {
+  is_stuck = @is_stuck()
+  @actions().filter(id => @is_in_effect(id) and (is_stuck or @is_dropped(id)))
+}
+
+// Whether it ended with no undo step having failed or timed out, and with nothing left behind.
+fn Audit.is_clean(self, lines: [Line]) -> Bool {
+  not @is_stuck()
+    and @left().is_empty()
+    and undo_outcomes(lines).all(line => line.what.starts_with("undid"))
+}
+
+fn undo_outcomes(lines: [Line]) -> List<Line> {
+  lines.filter(line => line.name.starts_with("u") and not line.is_start())
+}
+
+// Unless the workflow is stuck, each rollback has begun, and has undone all that it could.
+fn Audit.check_rollbacks(self) {
+  if @is_stuck() { return }
+  expect @failed_for_good.all(group => @is_dropped(group))
+  for id in @left() {
+    expect @has_excuse(id)
+    expect @passed_over.has(id) == (@undo[id].attempts == 0)
+  }
+}
+
+fn check_undo_steps_taken(printed: Str, lines: [Line]) {
+  expect samples.timeline(printed, "Undo steps taken") == undo_outcomes(lines)
+}
+
+fn Audit.check_left_behind(self, printed: Str) {
   expect samples.section(printed, "Left behind")
-    == left.reversed().map(id => "n{id} {checks.standing(id, is_stuck)}")
-  expect is_stuck or checks.failed_for_good.all(group => checks.is_dropped(group))
-  expect is_stuck or left.all(id => checks.has_excuse(id))
-  expect is_stuck or left.all(id => checks.passed_over.has(id) == (checks.undo[id].attempts == 0))
-  expect samples.section(printed, "Needs attention") == checks.advice(left)
+    == @left().reversed().map(id => "n{id} {@standing(id, @is_stuck())}")
+}
 
-  undo_lines = lines.filter(line => line.name.starts_with("u") and not line.is_start())
-  expect samples.timeline(printed, "Undo steps taken") == undo_lines
+fn Audit.check_needs_attention(self, printed: Str, lines: [Line]) {
+  advice = samples.section(printed, "Needs attention")
+  expect advice == @advice(@left())
+  expect advice.is_empty() == @is_clean(lines)
+}
 
-  scripted = sample.script.map(line => line.0)
+fn Audit.check_completed_without(self, printed: Str) {
+  expect samples.optional_section(printed, "Completed without")
+    == if @has_completed() { @outermost_dropped() } else { [] }
+  if @has_completed() {
+    expect @actions().all(id => @forward[id].state is :succeeded | :tolerated or @is_dropped(id))
+  }
+}
+
+fn Audit.check_never_reached(self, printed: Str, lines: [Line]) {
+  scripted = @sample.script.map(line => line.0)
   expect samples.optional_section(printed, "In the script, but never reached")
     == scripted.filter(step => not lines.any(line => line.name == step and line.is_start()))
+}
 
-  is_clean =
-    not is_stuck and left.is_empty() and undo_lines.all(line => line.what.starts_with("undid"))
-  has_failed = checks.rolled_back.has(0)
-  result: Text = printed.lines().last() else panic("a report isn't empty")
-  expect samples.section(printed, "Needs attention").is_empty() == is_clean
-  expect result.contains("stuck") == is_stuck
-  expect result.ends_with("was cleanly rolled back.") == (is_clean and has_failed)
-  expect result.ends_with("completed.") == (is_clean and not has_failed)
+fn result_line(printed: Str) -> Text { printed.lines().last() else panic("a report isn't empty") }
+
+fn Audit.check_result(self, printed: Str, lines: [Line]) {
+  result = result_line(printed)
+  is_clean = @is_clean(lines)
+  expect result.contains("stuck") == @is_stuck()
+  expect result.starts_with("Result: n0 completed") == @has_completed()
+  expect result.ends_with("completed.") == (is_clean and not @has_failed())
+  expect result.ends_with("was cleanly rolled back.") == (is_clean and @has_failed())
   expect result.ends_with("NOT fully rolled back.")
-    == (not is_stuck and has_failed and not left.is_empty())
+    == (not @is_stuck() and @has_failed() and not @left().is_empty())
+}
 
-  has_completed = not is_stuck and not has_failed
-  expect result.starts_with("Result: n0 completed") == has_completed
-  expect samples.optional_section(printed, "Completed without")
-    == if has_completed { checks.outermost_dropped() } else { [] }
-  if has_completed {
-    expect checks.actions()
-      .all(id => checks.forward[id].state is :succeeded | :tolerated or checks.is_dropped(id))
-  }
+// Checks the report for one sample, and returns it.
+fn audit(seed: Int, style: Style, is_lenient: Bool = false) -> Text {
+  var checks = Audit(Sample(seed, style, is_lenient))
+  printed = checks.sample.report()
+  lines = samples.timeline(printed)
+  checks.follow_timeline(lines)
+  checks.check_rollbacks()
 
+  check_undo_steps_taken(printed, lines)
+  checks.check_left_behind(printed)
+  checks.check_needs_attention(printed, lines)
+  checks.check_completed_without(printed)
+  checks.check_never_reached(printed, lines)
+  checks.check_result(printed, lines)
   printed
 }
 
@@ -310,7 +362,7 @@ test "the rules hold in workflows that between them end in every way and give ev
 
   for seed in 0..1000 {
     printed = audit(seed, :tangled)
-    results.add(printed.lines().last() else panic("a report isn't empty"))
+    results.add(result_line(printed))
     unsaid.retain(words => not printed.contains(words))
   }
 
@@ -338,9 +390,7 @@ test "the rules hold when steps tolerate failures, however the workflow then end
   var results = Set<Text>()
   for seed in 0..2000 {
     printed = audit(seed, styles.any_but_racing(seed), is_lenient: true)
-    if printed.contains("but tolerated") {
-      results.add(printed.lines().last() else panic("a report isn't empty"))
-    }
+    if printed.contains("but tolerated") { results.add(result_line(printed)) }
   }
 
   expect results.size == 6
