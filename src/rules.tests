@@ -1,8 +1,5 @@
 // Checks the rules in NOTES.md against the reports that random workflows print.
-import ./clock
-import ./engine { TooLong }
 import ./samples { Call, Line, Sample }
-import ./spans
 import ./styles { Style }
 
 type State = untried | running | succeeded | failed | tolerated | timed_out
@@ -394,95 +391,4 @@ test "the rules hold when steps tolerate failures, however the workflow then end
   }
 
   expect results.size == 6
-}
-
-test "a rehearsal is reported in full, or refused at its first line too many" (seed: Int) {
-  sample = Sample(seed, each(Style.tangled, Style.troubled))
-  printed = sample.report()
-  lines = samples.timeline(printed)
-  expect sample.report(max_lines: lines.size) == printed
-  for max_lines, line in lines {
-    expect sample.report(max_lines) fails TooLong { name: line.name }
-  }
-}
-
-// Puts the whole sample in an optional group that then fails, under a workflow with these settings.
-fn dropped_report(sample: Sample, settings: Str) -> Text {
-  inner = "scope{sample.workflow.trim_prefix("workflow")}"
-  workflow = "workflow w {settings} \{ scope o optional \{ {inner} do last undo nothing } }"
-  Sample { ..sample, workflow, script: sample.script + [("last", "fail")] }.report()
-}
-
-test "a limit at a rollback's last moment changes nothing, unless an undo step starts then" {
-  set_time_limit(120s)
-  var in_time = 0, late = 0
-  for seed in 0..1000 {
-    sample = Sample(seed, :tangled)
-    printed = dropped_report(sample, "")
-    lines = samples.timeline(printed)
-    if printed.contains("is stuck") or not lines.any(line => line.name == "last") { continue }
-
-    end = lines[lines.size - 1].at
-    limited = dropped_report(sample, "limit {end}ms")
-    if lines.any(line => line.at == end and line.is_start()) {
-      expect limited.contains("Result: w failed")
-      late += 1
-    } else {
-      expect limited == printed
-      in_time += 1
-    }
-  }
-
-  expect in_time > 100 and late > 20
-}
-
-// Returns the timeline and the result of a sample that only begins after this long. Its times are
-// counted from then.
-fn begun_after(sample: Sample, delay: Int) -> (List<Line>, Text) {
-  inner = "scope{sample.workflow.trim_prefix("workflow")}"
-  workflow = "workflow w \{ do first takes {delay}ms undo nothing  {inner} }"
-  printed = Sample { ..sample, workflow }.report()
-  lines = samples.timeline(printed)[1..].map(line => Line { ..line, at: line.at - delay })
-  (lines, printed.cut_text("Left behind").1 else panic("a report says what's left behind"))
-}
-
-// Every wait, answer, timeout, limit and grace that's still pending then falls due after the end.
-test "a rehearsal may end at the clock's last moment, and is refused if it ends any later" {
-  set_time_limit(120s)
-  for seed in 0..2000 {
-    sample = Sample(seed, Style.all[seed % Style.all.size])
-    (lines, ending) = begun_after(sample, 0)
-    length = lines[lines.size - 1].at
-    expect begun_after(sample, Int.max_value() - length) == (lines, ending)
-    if length > 0 {
-      expect begun_after(sample, Int.max_value() - length + 1) fails clock.Overflow {}
-    }
-  }
-}
-
-fn report_with_backoff(sample: Sample, backoff: Int) -> Text {
-  Sample { ..sample, workflow: sample.workflow.replace("backoff 2", "backoff {backoff}") }.report()
-}
-
-// A sample's first waits are a minute or two, and it takes far less than a million minutes.
-test "a wait that doesn't fit on the clock is like any long one, unless it runs out" {
-  set_time_limit(120s)
-  long = 1_000_000 * 60_000
-  var cut_short = 0, refused = 0
-  for seed in 0..2000 {
-    sample = Sample(seed, :troubled)
-    printed = report_with_backoff(sample, 1_000_000)
-    if samples.timeline(printed).any(line => line.at >= long) {
-      expect report_with_backoff(sample, Int.max_value()) fails clock.Overflow {}
-      refused += 1
-    } else {
-      expected = printed
-        .replace(spans.text(long), "over 292 million years")
-        .replace(spans.text(2 * long), "over 292 million years")
-      expect report_with_backoff(sample, Int.max_value()) == expected
-      if expected != printed { cut_short += 1 }
-    }
-  }
-
-  expect cut_short > 20 and refused > 20
 }

@@ -190,6 +190,9 @@ fn Sample.add_retries(edit self, edit rng: Rng, chance_of_none: F64) -> Retries 
   retries
 }
 
+// Returns the workflow as a scope, to go inside another.
+pub fn Sample.as_scope(self) -> Text { "scope{@workflow.trim_prefix("workflow")}" }
+
 // Writes out a script, given each line's step and answers.
 pub fn script_text(lines: [(Text, Text)], separator: Str = "\n") -> Text {
   lines.map(((step, answers)) => "{step}: {answers}").join(separator)
