@@ -1,24 +1,15 @@
 # rehearse
 
-Runs a workflow on a pretend clock against a script of successes and failures. It prints a timeline,
-the undo steps taken, what's left behind and what needs a person's attention. Nothing is really run.
+`rehearse` shows what a workflow undoes when one of its steps fails, and what it leaves behind. It's
+for an engineer who is designing a job of many steps, such as onboarding a customer, in which the
+ninth step can fail after the others have had their effects.
 
-    stet build
-    tmp/main examples/order.flow examples/order.script
-    echo 'deploy_site: fail' | tmp/main examples/onboarding.flow -
-    tmp/main --sweep both examples/onboarding.flow
+You write the workflow, with an undo step for each action, and a script that says which steps fail.
+The command runs the workflow on a pretend clock, so nothing is really done. It prints a timeline, the
+undo steps taken, what's left behind and what needs a person's attention.
 
-With no script, every step answers `ok`, which may still come too late for a timeout or a limit.
-The exit code is 0 if the workflow completed, 1 if it was cleanly rolled back, 2 if it couldn't be
-rehearsed, and 3 if it needs a person's attention. To try every step's failure in one run, see
-[Sweeps](#sweeps).
-
-A timeline may have at most 1,000,000 lines, not counting its heading. A rehearsal that would have
-more is refused as too long, with no report. A large `retry` isn't an error in itself. A rehearsal is also
-refused if it really gets past the clock's end, after about 292 million years, but not for a wait, an
-answer, a timeout, a limit or a grace that's cut short or never reached.
-
-The first of those rehearsals runs this workflow:
+## Rehearsing a workflow
+The file examples/order.flow holds this workflow:
 
     workflow order {
       do reserve_stock undo release_stock
@@ -30,13 +21,18 @@ The first of those rehearsals runs this workflow:
       do book_courier timeout 30s undo cancel_courier
     }
 
-against this script:
+The file examples/order.script makes three of its steps fail:
 
     charge_card: fail "gateway busy", ok
     book_courier: fail "no van"
     refund_card: fail "card expired"
 
-and prints:
+Build the program, and rehearse that workflow against that script:
+
+    stet build
+    tmp/main examples/order.flow examples/order.script
+
+It prints this report:
 
     Timeline
        0s  reserve_stock  started
@@ -71,8 +67,21 @@ and prints:
 
     Result: order failed, and was NOT fully rolled back.
 
-## Workflows
-A file holds one `workflow NAME { … }`. Inside it, and nested as you like, go:
+The exit code is 0 if the workflow completed, 1 if it was cleanly rolled back, 2 if it couldn't be
+rehearsed, and 3 if it needs a person's attention, as this one does.
+
+If you give no script, every step answers `ok`, which may still come too late for a timeout or a
+limit. To read the script from standard input, write `-` in its place:
+
+    echo 'deploy_site: fail' | tmp/main examples/onboarding.flow -
+
+A rehearsal is refused, with no report, if its timeline would have more than 1,000,000 lines, not
+counting the heading. A large `retry` isn't an error in itself. A rehearsal is also refused if it
+really gets past the clock's end, after about 292 million years. It isn't refused for a wait, an
+answer, a timeout, a limit or a grace that's cut short or never reached.
+
+## Writing a workflow
+A file holds one `workflow NAME { … }`. These parts go inside it, and groups can be nested:
 
 | Write | For |
 |-|-|
@@ -109,8 +118,10 @@ earlier or later, and being stopped uses up no retry. No outer retry runs it aga
 been resumed, it's rolled back. The timeline says `not resumed: it has failed for good`, or if a step
 of its own timed out, that the step may have succeeded.
 
-An optional group's rollback counts against the limits around it. It's in time if it has no undo step
-left to start or to wait for at the very moment of such a limit.
+**Limits don't apply to undo steps,** so one that hangs with no `timeout` leaves the workflow stuck.
+But the time that an optional group's rollback takes does count against the limits around it. The
+rollback is in time if it has no undo step left to start or to wait for at the very moment of such a
+limit.
 
 **A failure that's tolerated** isn't retried, fails no group, and isn't run again when a group resumes.
 The timeline says `FAILED, but tolerated (already exists)`. The step had no effect, so a rollback
@@ -119,10 +130,12 @@ The whole reason has to match, capitals included. A timeout is never tolerated, 
 with no reason, such as a sweep's fault.
 
 **A step that runs out of time** may or may not have happened. So it's never retried or undone, and
-is left for a person, along with what it holds back. A `grace` gives a slow step the chance to
-finish and be undone cleanly. If a step never answers and nothing times it out, the workflow is stuck.
+is left for a person, along with what it holds back. A step with `undo nothing` that times out isn't
+retried either, but it holds nothing back and isn't left for a person. A `grace` gives a slow step the
+chance to finish and be undone cleanly. If a step never answers and nothing times it out, the workflow
+is stuck.
 
-## Scripts
+## Writing a script
 Each line names a step or an undo step, and gives the answers to its attempts in order. The last
 answer repeats for ever, so `times` on it is refused. A step that isn't named answers `ok`.
 
@@ -131,16 +144,18 @@ answer repeats for ever, so `times` on it is refused. A step that isn't named an
     refund_card: hang
 
 An answer is `ok`, `fail` with an optional reason, or `hang`, which never comes. A step that fails
-is taken to have had no effect. examples/ has four scripts for onboarding.flow.
+is taken to have had no effect. A reason goes in double quotes, and can't hold a `"`, a tab or another
+control character. The folder examples/ has four scripts for onboarding.flow.
 
-## Sweeps
-`--sweep KIND` tries a fault in every action's step, and shows the worst first. KIND is `fail`, `hang`
-or `both`. Add `--undos` to try the undo steps too. An option that's given twice is refused. For the
-workflow above,
+## Sweeping for faults
+A sweep saves you from writing a script for each step that could go wrong. `--sweep KIND` tries a
+fault in every action's step, and shows the worst first. KIND is `fail`, `hang` or `both`. Add
+`--undos` to try the undo steps too. An option that's given twice is refused, unless it's `--help`.
+This command sweeps the workflow above:
 
     tmp/main --sweep fail --undos examples/order.flow
 
-prints this in place of the usual report:
+It prints this in place of the usual report:
 
     Without faults: order completed.
 
@@ -188,82 +203,57 @@ rehearsed counts as 3.
 A sweep of 200 actions in a row takes about 2s with `--sweep both --undos`, and one of 500 about 40s.
 As parallel branches, 200 take over 20s.
 
-## What's proved
-Each attempt, and how it ended, is recorded in a ledger (src/ledger.stet), from which the report is
-made. The ledger checks the rules on when a step may start at each start, and the program panics
-rather than break one.
+## What's proved and what's only tested
+SPEC.md makes these promises, and each is proved for every workflow and script:
 
-The proofs take the workflow as it was read, and each attempt's outcome as it was recorded. That those
-match your files is only tested, and so is the wording of what's printed. For every workflow and script:
+- **Only an action that completed is undone, and at most once.**
+- **An action is only undone after those that followed from it.** When its undo starts, each of them
+  has failed, been undone, not started or says `undo nothing`. One action follows from another if
+  it's in a later part of a scope, or of the workflow, that holds both.
+- **A retry never repeats a step that succeeded.** Nor does it repeat one that timed out, or whose
+  failure was tolerated.
+- **If an undo step fails, the workflow is never reported as cleanly rolled back,** or as a plain
+  "completed". The same goes if an undo step times out, or if anything is left behind.
 
-- Only an action that completed is undone.
-- A step or an undo step that succeeded or timed out is never attempted again, and a retry only
-  follows a failure. So no action is undone twice.
-- A step whose failure was tolerated is never attempted again, and its action is never undone.
-- An attempt is only recorded as tolerated if its reason is one of that step's own. An undo step's
-  attempt never is.
-- The rule for tolerating accepts every failure with such a reason, and nothing else, so never a
-  timeout. That each answer in the script is put to this rule, and recorded as it says, is only tested.
-- When an action's undo starts, each action that follows it has failed (tolerated or not), been
-  undone, not started or says `undo nothing`. One action follows another if it's in a later part of a
-  scope, or of the workflow, that holds both.
-- "Left behind" lists exactly the actions that are, or may be, still in effect. If the workflow
-  completed, it lists only those in optional groups that were rolled back. Each is there once, and
-  before any that it follows.
-- The result is "completed" or "stuck" exactly when the workflow ended that way. It's "NOT fully
-  rolled back" exactly when the workflow was rolled back and something may still be in effect.
-- The result is clean, meaning a plain "completed" or "cleanly rolled back", only if no attempt at an
-  undo step failed or timed out, and nothing is left behind.
-- Once the usual report has been printed, the exit code is 0 or 1 for those two clean results, and
-  otherwise 3. The report is of the same rehearsal as the exit code. A run that stops with an error
-  message exits with 2. The proof leaves out `--help` and a mistaken command line.
-- A rehearsal that's reported has at most 1,000,000 entries in its ledger. That the timeline has one
-  line for each is only tested.
-- Once a sweep's report has been printed, the exit code is the highest that any of its rehearsals
-  would have alone, counting a refused one as 3. So it's 0 or 1 only if they were all clean.
-- When a sweep makes a trial, it notes the right heading, the right count of what's left behind and
-  the right action to deal with first. That the trial ran with just the script and its own faults is
-  only tested, and so is which trials are made.
-- A sweep hides no trial. One that only faults an action's step is listed as it is. One that faults an
-  undo step is covered by a line with that same fault, either under a worse heading, or under the same
-  one and leaving at least as much behind. That every listed line is a real trial, with that trial's
-  own faults and comment, is only tested.
+The proofs are about the ledger (src/ledger.stet), which records each attempt, and from which the
+report is made. The first three promises hold because the ledger checks them whenever a step starts,
+and the program panics rather than break one. That the workflow and the recorded outcomes match your
+files is only tested, and so is the wording of what's printed.
 
-## What's checked on every run
-How the workflow ended, and which groups were rolled back, aren't proved. Before anything is printed,
-they're checked against the ledger, and the program panics (exit code 101) unless:
+These are proved too:
 
-- The workflow is stuck exactly when a step is still waiting for its answer.
-- Otherwise, each rollback took in all of the workflow or of an optional group, and every other
-  action succeeded or had its failure tolerated, and was left alone.
+- "Left behind" lists just the actions that are, or may be, in effect and aren't meant to stay. Each
+  is there once, and before any that it follows from.
+- The result and the exit code agree with how the workflow ended, with what's left behind and with
+  any undo step's failure. A run that stops with an error message exits with 2. The proof leaves out
+  `--help` and a mistaken command line.
+- An attempt is only recorded as tolerated if its reason is one of that step's own. Such an action is
+  never undone.
+- A rehearsal that's reported has at most 1,000,000 entries in its ledger.
+- A sweep's exit code is the highest among its rehearsals. It notes the right heading and comment for
+  each trial that it makes. It leaves a trial out only if it lists one that's at least as bad for the
+  same fault of the same undo step.
 
-## What's only tested
-- That workflows and scripts are read as they're written, that valid ones are accepted, and that
-  others are refused. All that's proved of the parser is that it builds a well-formed tree.
-- That each attempt ends as the script and the time limits say, so that a scripted failure reaches
-  the ledger as a failure.
-- That the workflow goes on after a tolerated failure.
-- That steps start just when they should, which includes retries, time limits and optional groups.
-  So it's only tested that an action doesn't start after one that it follows has been undone, or in
-  a group that has failed for good.
-- That a rollback undoes everything it safely can, and that branches don't hold each other back.
-- That a rehearsal is only refused as too long if it is, and by the right name.
-- That a rehearsal is refused for outlasting the clock only if it really would.
-- That retries don't fill the memory, even with long names and reasons.
-- That passing over actions never makes an optional group's rollback late.
-- That a sweep makes the trials that it should, lists them in order and names what wasn't tried.
-- That a sweep's line, pasted into the script, ends as the sweep says.
-- The words of the reports, including how the list of what's left behind, the result and a sweep's
-  list are printed.
-- That the program doesn't panic.
+How the workflow ended, and which groups were rolled back, aren't proved. They're checked against the
+ledger on every run (src/rehearsal.stet), and if they disagree, the program panics with exit code 101.
 
-Besides examples, the tests run random workflows through the parser and read the printed reports:
+The rest is only tested, which includes these things:
 
-- src/rules.tests checks seven thousand against rules 1 to 8, 10 and 17 to 19 in NOTES.md, and works out
-  from each timeline what the sections below it have to say. It tries others with every limit on
-  lines up to their own length, with a time limit at a rollback's last moment, and at the clock's end.
-- src/model.tests compares eleven thousand timelines, line by line, with a plain model's. Most are
-  drawn with parallel groups, and with limits that tie with other events. The "not retried" and "not
-  resumed" lines are left out. src/rules.tests checks the second kind, and only examples the first.
-- src/sweep.tests sweeps about 2,500, and compares each report and exit code with those of a
-  plain model, which writes out every trial's script. It also rehearses each listed line by itself.
+- Workflows and scripts are read as they're written, and mistaken ones are refused.
+- Steps start and end just when they should, given the retries, limits, optional groups and tolerated
+  failures. So it's only tested that no action starts after one that it follows from has been undone,
+  or in a group that has failed for good.
+- A rollback undoes everything that it safely can.
+- The timeline has a line for each entry in the ledger. A rehearsal is only refused for its length or
+  for the clock's end if it has to be.
+- A sweep makes the right trials, with the right faults, and lists them in order. Each of its lines is
+  a real trial, and ends as the sweep says when it's pasted into the script.
+- Retries don't fill the memory, and the program doesn't panic.
+
+`stet prove` checks the proofs, and `stet test --scripts` runs the tests. Those in src/command run the
+whole command on examples. Others run thousands of random workflows:
+
+- src/rules.tests checks their reports against rules 1 to 7, 9 and 15 in NOTES.md.
+- src/model.tests compares their timelines with a plain model's, apart from the "not retried" and
+  "not resumed" lines. src/sweep.tests compares their sweeps with another model's.
+- src/limits.tests and src/clock.tests try them right at a limit, and at the clock's end.
