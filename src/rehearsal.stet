@@ -1,4 +1,4 @@
-// A finished rehearsal, and a check of how it ended that shares no code with the engine.
+// A finished rehearsal, and the check that its ledger bears out the ending that the engine gave it.
 import ./ledger { Ledger }
 import ./workflow { Workflow, root }
 
